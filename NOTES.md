@@ -1,0 +1,23 @@
+# Notes
+
+## Open questions
+SPEC.md is a short brief. These are the readings that the program takes, for the owner to confirm.
+
+- **What is a "permitted" mix?** At most 50 notes, from four cassettes, with no more from a cassette
+  than it holds.
+- **What is "scarce"?** A note costs one over the number of its denomination that are left, and the
+  cheapest mix wins.
+- **Is a retracted or failed order tried again when it's repeated?** No. An order gets one attempt,
+  and a new attempt needs a new id.
+- **Is stopping the server a power loss?** No. It's like a dropped link, and the machine is as it was
+  when the server is back. Power losses are injected.
+- **Who may call?** Anyone who can reach the port, since it's a test rig and holds no real money.
+
+## Rules that must always hold
+1. A bundle that's presented totals exactly the amount that was asked for.
+2. Repeating an order never pays twice, even after a jam, a power loss or a restart of the server.
+3. Every note that was loaded is in one known place, or is counted as uncertain.
+4. An amount is refused as unpayable only when no permitted mix makes it.
+5. An order's fate can be trusted. One that has ended never changes, and one that says the customer
+   got nothing left no notes within the customer's reach.
+6. A scarce denomination is spared whenever a cheaper mix makes the amount.
