@@ -1,0 +1,53 @@
+# The protocol
+A caller sends requests over TCP, and gets one reply for each, in order. It may send several without
+waiting. All connections share one machine, and closing one doesn't affect it.
+
+## Frames
+Requests and replies have the same frame. Every number is unsigned and big-endian.
+
+| Bytes | Field |
+|-|-|
+| 1 | The marker, `BD` |
+| 1 | The code of the request or reply |
+| 2 | The size of the payload |
+| that many | The payload |
+
+Money is a whole number in any one unit that you choose, such as euros or cents.
+
+The server closes a connection that's silent for an hour, or takes over 30 seconds to send a frame.
+
+## Requests
+| Code | Request | Payload | Reply |
+|-|-|-|-|
+| `01` | LOAD | For each of the 4 slots: denomination u32, notes u16 | COUNTERS |
+| `21` | GET_COUNTERS | cycle u32, or 0 for the current one | COUNTERS |
+
+**LOAD** exchanges all four cassettes and empties the bins. That begins a new *cycle*, with fresh
+counters, and the old cycle's can still be read. An unused slot is all zeros. Slots may share a
+denomination.
+
+## Replies
+### COUNTERS, `A1`
+The cycle as a u32, which is 0 before the first LOAD. Then for each of the 4 slots, the denomination
+as a u32, the notes loaded as a u16, and a u16 for each of these places. They add up to the notes
+loaded.
+
+| Place | Its notes |
+|-|-|
+| cassette | haven't been picked |
+| stacker | are counted, and still inside the machine |
+| shutter | are presented to the customer |
+| customer | were taken |
+| reject bin | were discarded, and never presented |
+| retract bin | were presented, and pulled back |
+| uncertain | are somewhere that the machine can't tell |
+
+### REFUSED, `EE`
+One u8, the reason. A refused request has no effect, except that `not_saved` may have had.
+
+| Reason | Name | Meaning |
+|-|-|-|
+| 1 | bad_frame | The marker, the code or the size is wrong. The server then closes the connection. |
+| 2 | bad_value | A field is out of range. |
+| 3 | not_saved | The server's own disk or memory failed, so the outcome is unknown. |
+| 4 | unknown_cycle | That cycle hasn't begun. |

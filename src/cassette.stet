@@ -1,0 +1,35 @@
+// Accounts for the notes that were loaded in one cassette. Other modules can't write the counts.
+import server/store
+import ./money { Denomination, NoteCount, Notes }
+
+// The counts are saved and sent in this order.
+pub type Place =
+  | cassette
+  | stacker      // Counted into a bundle, which is still inside the machine.
+  | shutter      // Presented to the customer.
+  | customer     // Taken by the customer.
+  | reject_bin   // Discarded without ever being presented.
+  | retract_bin  // Presented, and pulled back.
+  | uncertain    // The machine lost track of it.
+
+const place_count = 7
+
+pub type Cassette {
+  pub readonly denomination: Denomination,
+  pub readonly loaded: NoteCount,
+  counts: [NoteCount; place_count],
+} where denomination > 0 or loaded == 0
+  // Every note is in one known place, or is counted as uncertain.
+  claim @counts.sum() == @loaded
+
+pub Cassette is store.Row
+
+pub fn Cassette.new(notes: Notes) -> Cassette {
+  Cassette {
+    denomination: notes.denomination,
+    loaded: notes.count,
+    counts: [notes.count, 0, 0, 0, 0, 0, 0],
+  }
+}
+
+pub fn Cassette.count_in(self, place: Place) -> NoteCount { @counts[Int(place)] }

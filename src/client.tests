@@ -1,0 +1,75 @@
+// A client for the tests. It's written from PROTOCOL.md, and shares nothing with protocol.stet.
+import codec
+import cursor { Cursor }
+import server/scenarios { write_bytes }
+
+pub fn from_hex(text: Str) -> List<u8> {
+  codec.from_hex(text.replace(" ", "")) else panic("not hex")
+}
+
+fn frame(code: u8, payload: [u8]) -> List<u8> {
+  concat([[0xBD, code], u16(payload.size).be_bytes(), payload])
+}
+
+// ## Requests
+
+// Takes a denomination and a count for each of the first slots, and leaves the rest empty.
+pub fn load(cassettes: [(u32, u16)]) -> List<u8> {
+  var payload = List<u8>()
+  for (denomination, count) in cassettes {
+    payload.put_be32(denomination)
+    payload.put_be16(count)
+  }
+
+  payload.grow_to(24, 0)
+  frame(0x01, payload)
+}
+
+pub fn counters(cycle: u32 = 0) -> List<u8> { frame(0x21, cycle.be_bytes()) }
+
+// ## Replies
+
+// Sends on the named connection, which stays open, and returns the replies as lines of text.
+pub fn send(request: [u8], connection: Str = "host") -> Text {
+  describe(write_bytes(connection, request, 1s).bytes()) catch _ { "cut short" }
+}
+
+fn describe(replies: [u8]) -> Text {
+  var lines = List<Text>(), frames = cursor.new(replies)
+  while not frames.is_at_end() {
+    if frames.u8() != 0xBD { panic("a reply has no marker") }
+    code = frames.u8()
+    var fields = cursor.new(frames.bytes(Int(frames.be16())))
+    lines.push(match code {
+      0xA1 => describe_counters(edit fields)
+      0xEE => "refused: {refusals[fields.u8() - 1]}"
+      else => panic("a reply has an unknown code")
+    })
+
+    if not fields.is_at_end() { panic("a reply is too long") }
+  }
+
+  lines.join("\n")
+}
+
+const refusals: List<Text> = ["bad_frame", "bad_value", "not_saved", "unknown_cycle"]
+
+const places: List<Text> = [
+  "cassette", "stacker", "shutter", "customer", "reject_bin", "retract_bin", "uncertain",
+]
+
+// Leaves out the empty slots and places, as in "cycle 1; 50x10: cassette 8 stacker 2".
+fn describe_counters(edit fields: Cursor) -> Text {
+  var text = "cycle {fields.be32()}"
+  for _ in 0..4 {
+    denomination = fields.be32()
+    loaded = fields.be16()
+    if loaded > 0 { text.add("; {denomination}x{loaded}:") }
+    for place in places {
+      count = fields.be16()
+      if count > 0 { text.add(" {place} {count}") }
+    }
+  }
+
+  text
+}

@@ -1,0 +1,78 @@
+// These tests run the real main on a simulated network, disk and clock.
+import server/scenarios { checkpoint, power_loss, send_sigterm, set_disk_fault, start, write_bytes }
+import ./client { counters, from_hex, load, send }
+
+with scenarios
+
+fn with_server(scenario: fn()) {
+  scenarios.run(main, settings: ["--listen", "127.0.0.1:8090"], scenario)
+}
+
+// ## Loading
+
+test "each load begins a cycle, and earlier cycles keep their counters" {
+  with_server(() => {
+    expect send(counters()) == "cycle 0"
+    expect send(load([(50, 10), (20, 5)])) == "cycle 1; 50x10: cassette 10; 20x5: cassette 5"
+    expect send(load([(10, 7)])) == "cycle 2; 10x7: cassette 7"
+    expect send(counters(1)) == "cycle 1; 50x10: cassette 10; 20x5: cassette 5"
+    expect send(counters()) == "cycle 2; 10x7: cassette 7"
+    expect send(counters(3)) == "refused: unknown_cycle"
+  })
+}
+
+test "notes without a denomination are refused, and the connection goes on" {
+  with_server(() => {
+    expect send(load([(50, 1), (0, 1)]) + counters()) == "refused: bad_value\ncycle 0"
+  })
+}
+
+// ## Frames
+
+test "a bad header closes the connection, and the frames after it aren't run" {
+  with_server(() => {
+    header = each("00 21 0004", "BD 7F 0000", "BD 21 0003", "BD 21 FFFF")
+    reply = write_bytes("stranger", from_hex(header) + load([(50, 1)]), 1s)
+    expect reply.bytes() == from_hex("BD EE 0001 01")
+    expect reply.is_closed()
+    expect send(counters()) == "cycle 0"
+  })
+}
+
+test "a frame may arrive a byte at a time" {
+  with_server(() => {
+    request = counters()
+    for byte in request[..request.size - 1] { expect send([byte]) == "" }
+    expect send(request.last_items(1)) == "cycle 0"
+  })
+}
+
+// ## The server's own failures
+
+test "a confirmed load survives the server's crash" {
+  with_server(() => {
+    _ = send(load([(50, 10)]))
+    power_loss()
+    start([])
+    expect send(counters(), "after") == "cycle 1; 50x10: cassette 10"
+  })
+}
+
+test "a command that can't be saved isn't confirmed" {
+  with_server(() => {
+    set_disk_fault(:full)
+    expect send(load([(50, 10)])) == "refused: not_saved"
+    expect send(counters()) == "cycle 0"
+  })
+}
+
+test "a shutdown doesn't wait for an idle client" {
+  with_server(() => {
+    expect send(counters()) == "cycle 0"
+    since = checkpoint()
+    send_sigterm()
+    expect since.exit_codes() == [0]
+    elapsed_ms = checkpoint().at - since.at
+    expect elapsed_ms < 1000
+  })
+}

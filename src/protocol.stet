@@ -1,0 +1,83 @@
+// Reads requests from bytes, and writes replies as bytes. PROTOCOL.md describes the format.
+import cursor { Cursor }
+import ./cassette { Place }
+import ./money { Notes, NotesBySlot, slot_count }
+import ./refusal { Refusal }
+import ./requests { Reply, Request }
+
+// No HTTP, TLS or STUN message begins with this byte, so the listener never takes a frame for one.
+const marker: u8 = 0xBD
+
+pub const header_size = 4
+
+table RequestKind | code: u8 | payload_size: Size {
+  load            | 0x01     | 24
+  counters        | 0x21     | 4
+}
+
+pub type Header { kind: RequestKind }
+
+// Returns none unless the bytes begin a known request, and give the size that it has.
+pub fn parse_header(bytes: [u8]) -> Header? {
+  [first, code, _, _] = bytes else return none
+  kind = try RequestKind.all.first_where(each => each.code == code)
+  if first == marker and Int(try bytes.be16(2)) == kind.payload_size {
+    Header { kind }
+  } else {
+    none
+  }
+}
+
+pub fn Header.payload_size(self) -> Size { @kind.payload_size }
+
+pub fn parse_request(header: Header, payload: [u8]) -> Request {
+  require payload.size == header.payload_size()
+
+  var fields = cursor.new(payload)
+  read_request(header.kind, edit fields) catch cursor.Error(_) {
+    panic("a request's fields fit in its payload_size")
+  }
+}
+
+fn read_request(kind: RequestKind, edit fields: Cursor) -> Request {
+  match kind {
+    :load => :command(:load(read_notes(edit fields)))
+    :counters => {
+      cycle = fields.be32()
+      :query(:counters(if cycle == 0 { none } else { cycle }))
+    }
+  }
+}
+
+fn read_notes(edit fields: Cursor) -> NotesBySlot {
+  var notes: NotesBySlot = [Notes {}; slot_count]
+  for edit each in notes {
+    denomination = fields.be32()
+    count = fields.be16()
+    if denomination == 0 and count > 0 { fail Refusal.bad_value }
+    each = Notes { denomination, count }
+  }
+
+  notes
+}
+
+pub fn encode_reply(reply: Reply) -> List<u8> {
+  var payload = List<u8>()
+  match reply {
+    :counters(cycle, cassettes) => {
+      payload.put_be32(cycle)
+      for cassette in cassettes {
+        payload.put_be32(u32(cassette.denomination))
+        payload.put_be16(u16(cassette.loaded))
+        for place in Place.all { payload.put_be16(u16(cassette.count_in(place))) }
+      }
+
+      frame(0xA1, payload)
+    }
+    :refused(refusal) => frame(0xEE, [refusal.code])
+  }
+}
+
+fn frame(code: u8, payload: [u8]) -> List<u8> {
+  concat([[marker, code], u16(payload.size).be_bytes(), payload])
+}

@@ -1,0 +1,7 @@
+// Why a request was refused, and the code that the caller is sent. PROTOCOL.md explains each one.
+pub table Refusal | code: u8 {
+  bad_frame       | 1
+  bad_value       | 2
+  not_saved       | 3
+  unknown_cycle   | 4
+}

@@ -1,0 +1,49 @@
+// Handles one connection. A command gets its reply only once it's on disk, and a query sees only
+// what's on disk.
+import net
+import server/listener
+import server/rules
+import ./protocol
+import ./refusal { Refusal }
+import ./requests { Command, Reply }
+import ./state { database }
+
+pub const options: listener.Options = listener.Options {
+  idle_timeout: 1h,  // A developer may be stopped at a breakpoint.
+  request_read_timeout: 30s,
+  shutdown_timeout: 4s,
+  files_per_connection: 0,
+}
+
+pub fn handle_connection(edit connection: listener.Connection) {
+  loop {
+    connection.mark_idle()  // A shutdown doesn't wait for a connection that is between requests.
+
+    // After a bad header there's no telling where the next frame starts, so the connection ends.
+    header = protocol.parse_header(connection.read_exact(protocol.header_size))
+      else return connection.send(protocol.encode_reply(:refused(:bad_frame)))
+    reply = respond(header, connection.read_exact(header.payload_size()))
+    connection.send(protocol.encode_reply(reply))
+  }
+}
+
+// The protocol has no message for the end of a connection.
+pub fn send_goodbye(_socket: net.Conn, _reason: listener.EndReason) {}
+
+fn respond(header: protocol.Header, payload: [u8]) -> Reply {
+  request = protocol.parse_request(header, payload) catch refusal { return :refused(refusal) }
+  match request {
+    :query(query) => database.state().answer(query)
+    :command(command) => run_command(command) catch e {
+      Log.line("can't save a change: {e}")
+      :refused(Refusal.not_saved)
+    }
+  }
+}
+
+fn run_command(command: Command) -> Reply {
+  database.change(rules.no_caller(), (state, _) => {
+    state.apply(command)
+    state.answer(command.follow_up())
+  })
+}
