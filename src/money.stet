@@ -15,3 +15,5 @@ pub data Notes { denomination: Denomination = 0, count: NoteCount = 0 }
 
 // The notes that each slot holds, or gives to a bundle.
 pub type NotesBySlot = [Notes; slot_count]
+
+pub type Amount = Int where 1 <= it <= 0xFFFF_FFFF
