@@ -20,13 +20,33 @@ The server closes a connection that's silent for an hour, or takes over 30 secon
 | Code | Request | Payload | Reply |
 |-|-|-|-|
 | `01` | LOAD | For each of the 4 slots: denomination u32, notes u16 | COUNTERS |
+| `02` | COUNT | order id u64, amount u32 (not 0) | ORDER |
 | `21` | GET_COUNTERS | cycle u32, or 0 for the current one | COUNTERS |
+| `22` | GET_ORDER | order id u64 | ORDER |
 
 **LOAD** exchanges all four cassettes and empties the bins. That begins a new *cycle*, with fresh
 counters, and the old cycle's can still be read. An unused slot is all zeros. Slots may share a
 denomination.
 
+**COUNT** begins an order, and picks its notes into the stacker. You choose the id, which is
+remembered forever. If it's already known, nothing moves, and the reply is the order as it stands.
+An order gets one attempt, so to try again after one has failed, use a new id.
+
+A mix is *permitted* if it has at most 50 notes, and the cassettes hold them. Each note costs one
+over the number of its denomination that are left, and the machine takes the cheapest mix. Ties go
+to the mix with fewer notes, and then to the one that takes more from earlier slots.
+
 ## Replies
+### ORDER, `A2`
+The id u64, the amount u32, the fate u8, and the cycle u32 in which it was counted. Then its bundle:
+for each of the 4 slots, the denomination u32 and the notes u16. The notes are 0 unless the whole
+amount was stacked. **Look at the fate,** since an order that has failed gets this reply too.
+
+| Fate | Name | Meaning | Paid |
+|-|-|-|-|
+| 1 | stacked | Counted, and waiting to be presented | not yet |
+| 7 | unpayable | No permitted mix makes the amount, and nothing moved | no |
+
 ### COUNTERS, `A1`
 The cycle as a u32, which is 0 before the first LOAD. Then for each of the 4 slots, the denomination
 as a u32, the notes loaded as a u16, and a u16 for each of these places. They add up to the notes
@@ -51,3 +71,6 @@ One u8, the reason. A refused request has no effect, except that `not_saved` may
 | 2 | bad_value | A field is out of range. |
 | 3 | not_saved | The server's own disk or memory failed, so the outcome is unknown. |
 | 4 | unknown_cycle | That cycle hasn't begun. |
+| 5 | unknown_order | No order has that id. |
+| 6 | conflict | That id was used for another amount. |
+| 7 | busy | An order's bundle is still in the machine. |

@@ -1,6 +1,7 @@
 // Accounts for the notes that were loaded in one cassette. Other modules can't write the counts.
+import arrays
 import server/store
-import ./money { Denomination, NoteCount, Notes }
+import ./money { Denomination, NoteCount, Notes, NotesBySlot, slot_count }
 
 // The counts are saved and sent in this order.
 pub type Place =
@@ -33,3 +34,29 @@ pub fn Cassette.new(notes: Notes) -> Cassette {
 }
 
 pub fn Cassette.count_in(self, place: Place) -> NoteCount { @counts[Int(place)] }
+
+pub fn Cassette.move(edit self, count: NoteCount, from: Place, to: Place) {
+  require count <= @count_in(from)
+
+  @counts[Int(from)] -= count
+  @counts[Int(to)] += count
+}
+
+// ## All the cassettes together
+
+pub type Cassettes = [Cassette; slot_count]
+
+pub fn notes_in(cassettes: Cassettes, place: Place) -> NotesBySlot {
+  arrays.map(cassettes, each => Notes {
+    denomination: each.denomination,
+    count: each.count_in(place),
+  })
+}
+
+pub fn value_in(cassettes: Cassettes, place: Place) -> Int {
+  cassettes.sum(each => each.count_in(place) * each.denomination)
+}
+
+pub fn is_clear(cassettes: Cassettes, place: Place) -> Bool {
+  cassettes.all(each => each.count_in(place) == 0)
+}

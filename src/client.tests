@@ -25,6 +25,12 @@ pub fn load(cassettes: [(u32, u16)]) -> List<u8> {
   frame(0x01, payload)
 }
 
+pub fn count(id: u64, amount: u32) -> List<u8> {
+  frame(0x02, concat([id.be_bytes(), amount.be_bytes()]))
+}
+
+pub fn order(id: u64) -> List<u8> { frame(0x22, id.be_bytes()) }
+
 pub fn counters(cycle: u32 = 0) -> List<u8> { frame(0x21, cycle.be_bytes()) }
 
 // ## Replies
@@ -42,6 +48,7 @@ fn describe(replies: [u8]) -> Text {
     var fields = cursor.new(frames.bytes(Int(frames.be16())))
     lines.push(match code {
       0xA1 => describe_counters(edit fields)
+      0xA2 => describe_order(edit fields)
       0xEE => "refused: {refusals[fields.u8() - 1]}"
       else => panic("a reply has an unknown code")
     })
@@ -52,7 +59,9 @@ fn describe(replies: [u8]) -> Text {
   lines.join("\n")
 }
 
-const refusals: List<Text> = ["bad_frame", "bad_value", "not_saved", "unknown_cycle"]
+const refusals: List<Text> = [
+  "bad_frame", "bad_value", "not_saved", "unknown_cycle", "unknown_order", "conflict", "busy",
+]
 
 const places: List<Text> = [
   "cassette", "stacker", "shutter", "customer", "reject_bin", "retract_bin", "uncertain",
@@ -72,4 +81,22 @@ fn describe_counters(edit fields: Cursor) -> Text {
   }
 
   text
+}
+
+const fates: List<Text> = [
+  "stacked", "presented", "taken", "canceled", "retracted", "uncollected", "unpayable", "ran_out",
+  "jammed", "power_lost", "uncertain",
+]
+
+// As in "order 7 for 120 stacked 50x2 20x1". The cycle is left out if it's 1.
+fn describe_order(edit fields: Cursor) -> Text {
+  var text = "order {fields.be64()} for {fields.be32()} {fates[fields.u8() - 1]}"
+  cycle = fields.be32()
+  for _ in 0..4 {
+    denomination = fields.be32()
+    notes = fields.be16()
+    if notes > 0 { text.add(" {denomination}x{notes}") }
+  }
+
+  if cycle == 1 { text } else { "{text} in cycle {cycle}" }
 }

@@ -1,11 +1,20 @@
 // These tests run the real main on a simulated network, disk and clock.
+import tasks
 import server/scenarios { checkpoint, power_loss, send_sigterm, set_disk_fault, start, write_bytes }
-import ./client { counters, from_hex, load, send }
+import ./client { count, counters, from_hex, load, order, send }
 
 with scenarios
 
 fn with_server(scenario: fn()) {
   scenarios.run(main, settings: ["--listen", "127.0.0.1:8090"], scenario)
+}
+
+// Starts with ten 50s and ten 20s.
+fn with_loaded_machine(scenario: fn()) {
+  with_server(() => {
+    _ = send(load([(50, 10), (20, 10)]), "operator")
+    scenario()
+  })
 }
 
 // ## Loading
@@ -24,6 +33,50 @@ test "each load begins a cycle, and earlier cycles keep their counters" {
 test "notes without a denomination are refused, and the connection goes on" {
   with_server(() => {
     expect send(load([(50, 1), (0, 1)]) + counters()) == "refused: bad_value\ncycle 0"
+  })
+}
+
+// ## Counting
+
+test "an order is counted into the stacker once, however often it's sent" {
+  with_loaded_machine(() => {
+    for request in [count(7, 120), count(7, 120), order(7)] {
+      expect send(request) == "order 7 for 120 stacked 50x2 20x1"
+    }
+
+    expect send(count(7, 100)) == "refused: conflict"
+    expect send(counters()) == "cycle 1; 50x10: cassette 8 stacker 2; 20x10: cassette 9 stacker 1"
+  })
+}
+
+test "while a bundle is in the machine, other orders and loads are refused and not recorded" {
+  with_loaded_machine(() => {
+    _ = send(count(1, 50))
+    expect send(count(2, 50)) == "refused: busy"
+    expect send(order(2)) == "refused: unknown_order"
+    expect send(load([])) == "refused: busy"
+  })
+}
+
+test "an unpayable order moves nothing, and stays unpayable after a load" {
+  with_loaded_machine(() => {
+    expect send(count(1, 30)) == "order 1 for 30 unpayable"
+    expect send(counters()) == "cycle 1; 50x10: cassette 10; 20x10: cassette 10"
+    _ = send(load([(10, 5)]))
+    expect send(count(2, 30)) == "order 2 for 30 stacked 10x3 in cycle 2"
+    expect send(count(1, 30)) == "order 1 for 30 unpayable"
+  })
+}
+
+test "an amount of 0 is refused" {
+  with_loaded_machine(() => { expect send(count(1, 0)) == "refused: bad_value" })
+}
+
+test "of several orders at once, one gets the stacker" {
+  with_loaded_machine(() => {
+    replies = simulate(only: [], () => tasks.map_index(3, i => send(count(u64(i), 50), "host-{i}")))
+    expect replies.count(reply => reply.ends_with("stacked 50x1")) == 1
+    expect replies.count(reply => reply == "refused: busy") == 2
   })
 }
 

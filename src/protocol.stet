@@ -1,7 +1,7 @@
 // Reads requests from bytes, and writes replies as bytes. PROTOCOL.md describes the format.
 import cursor { Cursor }
 import ./cassette { Place }
-import ./money { Notes, NotesBySlot, slot_count }
+import ./money { Amount, Notes, NotesBySlot, slot_count }
 import ./refusal { Refusal }
 import ./requests { Reply, Request }
 
@@ -12,7 +12,9 @@ pub const header_size = 4
 
 table RequestKind | code: u8 | payload_size: Size {
   load            | 0x01     | 24
+  count           | 0x02     | 12
   counters        | 0x21     | 4
+  order           | 0x22     | 8
 }
 
 pub type Header { kind: RequestKind }
@@ -42,6 +44,8 @@ pub fn parse_request(header: Header, payload: [u8]) -> Request {
 fn read_request(kind: RequestKind, edit fields: Cursor) -> Request {
   match kind {
     :load => :command(:load(read_notes(edit fields)))
+    :count => :command(:count(fields.be64(), Amount.of(fields.be32()) else fail Refusal.bad_value))
+    :order => :query(:order(fields.be64()))
     :counters => {
       cycle = fields.be32()
       :query(:counters(if cycle == 0 { none } else { cycle }))
@@ -73,6 +77,18 @@ pub fn encode_reply(reply: Reply) -> List<u8> {
       }
 
       frame(0xA1, payload)
+    }
+    :order(order) => {
+      payload.put_be64(order.id)
+      payload.put_be32(u32(order.amount))
+      payload.push(order.fate.code)
+      payload.put_be32(order.cycle)
+      for notes in order.bundle {
+        payload.put_be32(u32(notes.denomination))
+        payload.put_be16(u16(notes.count))
+      }
+
+      frame(0xA2, payload)
     }
     :refused(refusal) => frame(0xEE, [refusal.code])
   }

@@ -4,4 +4,7 @@ pub table Refusal | code: u8 {
   bad_value       | 2
   not_saved       | 3
   unknown_cycle   | 4
+  unknown_order   | 5
+  conflict        | 6
+  busy            | 7
 }

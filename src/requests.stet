@@ -1,20 +1,23 @@
 // What a caller can ask for, and what it's told, apart from how either is written as bytes.
-import ./machine { Cassettes }
-import ./money { NotesBySlot }
+import ./cassette { Cassettes }
+import ./money { Amount, NotesBySlot }
+import ./order { Order, OrderId }
 import ./refusal { Refusal }
 
 pub type Request = command(Command) | query(Query)
 
-pub type Command = | load(NotesBySlot)
+pub type Command = load(NotesBySlot) | count(id: OrderId, amount: Amount)
 
 pub type Query =
   | counters(cycle: u32?)  // With none, the current cycle.
+  | order(OrderId)
 
-pub type Reply = counters(cycle: u32, cassettes: Cassettes) | refused(Refusal)
+pub type Reply = counters(cycle: u32, cassettes: Cassettes) | order(Order) | refused(Refusal)
 
 // A command's reply is the answer to this query, just after the command.
 pub fn Command.follow_up(self) -> Query {
   match self {
     :load(_) => :counters(none)
+    :count(id, _) => :order(id)
   }
 }

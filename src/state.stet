@@ -1,8 +1,10 @@
 // The saved data, which is the machine and its history.
 import server/saved_state
 import server/store
-import ./machine { Cassettes, Machine }
-import ./money { NotesBySlot }
+import ./cassette { Cassettes }
+import ./machine { Machine }
+import ./money { Amount, NotesBySlot }
+import ./order { Order, OrderId }
 import ./refusal { Refusal }
 import ./requests { Command, Query, Reply }
 
@@ -11,6 +13,7 @@ data ClosedCycle { cassettes: Cassettes }
 pub type State {
   pub readonly machine: Machine = Machine(),
   closed_cycles: store.Table<u32, ClosedCycle> = store.Table(),
+  past_orders: store.Table<OrderId, Order> = store.Table(),  // All but the machine's latest.
 }
 
 pub State is store.Tables
@@ -22,6 +25,9 @@ pub State is saved_state.Stored {
   fn rules(before: State, after: State, edit tx: saved_state.Tx) {
     cycles_are_fixed = after.closed_cycles.all_old_rows(before.closed_cycles, _ => false)
     tx.guard_rule("a closed cycle's counters never change", cycles_are_fixed)
+
+    orders_are_fixed = after.past_orders.all_old_rows(before.past_orders, _ => false)
+    tx.guard_rule("a past order is never changed or forgotten", orders_are_fixed)
   }
 }
 
@@ -30,6 +36,7 @@ pub fn State.new() -> State { State {} }
 pub fn State.apply(edit self, command: Command) {
   match command {
     :load(notes) => @load(notes)
+    :count(id, amount) => @count(id, amount)
   }
 }
 
@@ -40,9 +47,25 @@ fn State.load(edit self, notes: NotesBySlot) {
   @closed_cycles.insert(cycle, closed)
 }
 
+fn State.count(edit self, id: OrderId, amount: Amount) {
+  if @order(id) is some(known) {
+    if known.amount != amount { fail Refusal.conflict }
+    return
+  }
+
+  previous = @machine.latest
+  @machine.count(id, amount)
+  if previous is some(ended) { @past_orders.insert(ended.id, ended) }
+}
+
+pub fn State.order(self, id: OrderId) -> Order? {
+  if @machine.latest is some(latest) and latest.id == id { latest } else { @past_orders.get(id) }
+}
+
 pub fn State.answer(self, query: Query) -> Reply {
   match query {
     :counters(cycle) => @counters(cycle else @machine.cycle)
+    :order(id) => :order(@order(id) else return :refused(Refusal.unknown_order))
   }
 }
 

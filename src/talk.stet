@@ -1,5 +1,6 @@
 // Handles one connection. A command gets its reply only once it's on disk, and a query sees only
 // what's on disk.
+import error
 import net
 import server/listener
 import server/rules
@@ -35,8 +36,13 @@ fn respond(header: protocol.Header, payload: [u8]) -> Reply {
   match request {
     :query(query) => database.state().answer(query)
     :command(command) => run_command(command) catch e {
-      Log.line("can't save a change: {e}")
-      :refused(Refusal.not_saved)
+      match e {
+        Refusal(refusal) => :refused(refusal)
+        error.Error(failure) => {
+          Log.line("can't save a change: {failure}")
+          :refused(Refusal.not_saved)
+        }
+      }
     }
   }
 }
