@@ -21,6 +21,10 @@ The server closes a connection that's silent for an hour, or takes over 30 secon
 |-|-|-|-|
 | `01` | LOAD | For each of the 4 slots: denomination u32, notes u16 | COUNTERS |
 | `02` | COUNT | order id u64, amount u32 (not 0) | ORDER |
+| `03` | PRESENT | order id u64 | ORDER |
+| `04` | RETRACT | order id u64 | ORDER |
+| `10` | TAKE | order id u64 | ORDER |
+| `20` | GET_SENSORS | none | SENSORS |
 | `21` | GET_COUNTERS | cycle u32, or 0 for the current one | COUNTERS |
 | `22` | GET_ORDER | order id u64 | ORDER |
 
@@ -36,6 +40,11 @@ A mix is *permitted* if it has at most 50 notes, and the cassettes hold them. Ea
 over the number of its denomination that are left, and the machine takes the cheapest mix. Ties go
 to the mix with fewer notes, and then to the one that takes more from earlier slots.
 
+**PRESENT** moves a stacked bundle to the shutter. **TAKE** plays the customer, who takes all of a
+presented bundle. **RETRACT** moves a stacked bundle to the reject bin, or a presented one to the
+retract bin. If the order isn't at that step, these move nothing, and the reply is the order as it
+stands. So each of them is safe to repeat.
+
 ## Replies
 ### ORDER, `A2`
 The id u64, the amount u32, the fate u8, and the cycle u32 in which it was counted. Then its bundle:
@@ -45,7 +54,22 @@ amount was stacked. **Look at the fate,** since an order that has failed gets th
 | Fate | Name | Meaning | Paid |
 |-|-|-|-|
 | 1 | stacked | Counted, and waiting to be presented | not yet |
+| 2 | presented | At the shutter | not yet |
+| 3 | taken | The customer took it | yes |
+| 4 | canceled | Retracted before it was presented | no |
+| 5 | retracted | Retracted from the shutter | no |
 | 7 | unpayable | No permitted mix makes the amount, and nothing moved | no |
+
+An order is *open* while it's stacked or presented. Every other fate is final.
+
+### SENSORS, `A0`
+| Type | Field |
+|-|-|
+| u8 | 1 if the stacker has notes, or else 0 |
+| u8 | 1 if the shutter has notes |
+| 4 u8 | Each slot's level: 0 for empty, 1 for under 50 notes, or else 2 |
+| u8 | 1 if an order is open |
+| u64 | That order's id, or else 0 |
 
 ### COUNTERS, `A1`
 The cycle as a u32, which is 0 before the first LOAD. Then for each of the 4 slots, the denomination

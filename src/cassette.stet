@@ -60,3 +60,7 @@ pub fn value_in(cassettes: Cassettes, place: Place) -> Int {
 pub fn is_clear(cassettes: Cassettes, place: Place) -> Bool {
   cassettes.all(each => each.count_in(place) == 0)
 }
+
+pub fn move_all(edit cassettes: Cassettes, from: Place, to: Place) {
+  for edit each in cassettes { each.move(each.count_in(from), from, to) }
+}

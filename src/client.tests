@@ -29,6 +29,14 @@ pub fn count(id: u64, amount: u32) -> List<u8> {
   frame(0x02, concat([id.be_bytes(), amount.be_bytes()]))
 }
 
+pub fn present(id: u64) -> List<u8> { frame(0x03, id.be_bytes()) }
+
+pub fn retract(id: u64) -> List<u8> { frame(0x04, id.be_bytes()) }
+
+pub fn take_bundle(id: u64) -> List<u8> { frame(0x10, id.be_bytes()) }
+
+pub fn sensors() -> List<u8> { frame(0x20, []) }
+
 pub fn order(id: u64) -> List<u8> { frame(0x22, id.be_bytes()) }
 
 pub fn counters(cycle: u32 = 0) -> List<u8> { frame(0x21, cycle.be_bytes()) }
@@ -47,6 +55,7 @@ fn describe(replies: [u8]) -> Text {
     code = frames.u8()
     var fields = cursor.new(frames.bytes(Int(frames.be16())))
     lines.push(match code {
+      0xA0 => describe_sensors(edit fields)
       0xA1 => describe_counters(edit fields)
       0xA2 => describe_order(edit fields)
       0xEE => "refused: {refusals[fields.u8() - 1]}"
@@ -62,6 +71,21 @@ fn describe(replies: [u8]) -> Text {
 const refusals: List<Text> = [
   "bad_frame", "bad_value", "not_saved", "unknown_cycle", "unknown_order", "conflict", "busy",
 ]
+
+// Lists the flags that are set, and has a digit for each slot's level, as in "stacker levels 2100".
+fn describe_sensors(edit fields: Cursor) -> Text {
+  var text = ""
+  for flag in ["stacker", "shutter"] {
+    if fields.u8() == 1 { text.add("{flag} ") }
+  }
+
+  text.add("levels ")
+  for _ in 0..4 { text.add("{fields.u8()}") }
+  has_order = fields.u8() == 1
+  id = fields.be64()
+  if has_order { text.add(" order {id}") }
+  text
+}
 
 const places: List<Text> = [
   "cassette", "stacker", "shutter", "customer", "reject_bin", "retract_bin", "uncertain",

@@ -7,6 +7,14 @@ import ./order { Fate }
 // Returns the order's fate.
 pub fn stack(edit cassettes: Cassettes, amount: Amount) -> Fate {
   require is_clear(cassettes, :stacker)
+  claim result is :stacked | :unpayable
+  claim if result is :stacked {
+    value_in(cassettes, :stacker) == amount
+  } else {
+    is_clear(cassettes, :stacker)
+  }
+
+  claim notes_in(cassettes, :shutter) == notes_in(old cassettes, :shutter)
 
   plan =
     mix.choose(notes_in(cassettes, :cassette), u32(amount), max_bundle_size) else return :unpayable

@@ -1,7 +1,7 @@
 // The mechanism. Nothing here waits or uses a port, so each motion happens in one step.
 import arrays
 import server/store
-import ./cassette { Cassette, Cassettes, notes_in }
+import ./cassette { Cassette, Cassettes, is_clear, notes_in, value_in }
 import ./counting
 import ./money { Amount, Notes, NotesBySlot, slot_count }
 import ./order { Order, OrderId }
@@ -13,13 +13,29 @@ pub type Machine {
   pub readonly cassettes: Cassettes = [Cassette(Notes {}); slot_count],
   pub readonly latest: Order? = none,  // No earlier order can still be open.
 }
+  // The shutter has exactly the amount of the order that's presented, and otherwise nothing.
+  claim if @latest is some(order) and order.fate is :presented {
+    value_in(@cassettes, :shutter) == order.amount
+  } else {
+    is_clear(@cassettes, :shutter)
+  }
+  // So does the stacker, for an order that's stacked.
+  claim if @latest is some(order) and order.fate is :stacked {
+    value_in(@cassettes, :stacker) == order.amount
+  } else {
+    is_clear(@cassettes, :stacker)
+  }
 
 pub Machine is store.Row
 
 pub fn Machine.new() -> Machine { Machine {} }
 
+pub fn Machine.open_order(self) -> Order? {
+  if @latest is some(order) and order.fate.is_open { order } else { none }
+}
+
 fn Machine.check_idle(self) {
-  if @latest is some(latest) and latest.fate.is_open { fail Refusal.busy }
+  if @open_order() is not none { fail Refusal.busy }
 }
 
 // Exchanges all the cassettes and empties the bins, which begins a new cycle.
@@ -34,4 +50,24 @@ pub fn Machine.count(edit self, id: OrderId, amount: Amount) {
   @check_idle()
   fate = counting.stack(edit @cassettes, amount)
   @latest = Order { id, amount, fate, cycle: @cycle, bundle: notes_in(@cassettes, :stacker) }
+}
+
+// ## Moving the latest order's bundle
+// Each of these does nothing unless the bundle is where that motion starts.
+
+pub fn Machine.present(edit self) {
+  edit order = @latest else return
+  if order.fate is :stacked { order.move_bundle(edit @cassettes, :presented) }
+}
+
+// The customer takes the bundle.
+pub fn Machine.hand_over(edit self) {
+  edit order = @latest else return
+  if order.fate is :presented { order.move_bundle(edit @cassettes, :taken) }
+}
+
+pub fn Machine.retract(edit self) {
+  edit order = @latest else return
+  if not order.fate.is_open { return }
+  order.move_bundle(edit @cassettes, if order.fate is :stacked { :canceled } else { :retracted })
 }

@@ -1,7 +1,9 @@
 // These tests run the real main on a simulated network, disk and clock.
 import tasks
 import server/scenarios { checkpoint, power_loss, send_sigterm, set_disk_fault, start, write_bytes }
-import ./client { count, counters, from_hex, load, order, send }
+import ./client {
+  count, counters, from_hex, load, order, present, retract, send, sensors, take_bundle,
+}
 
 with scenarios
 
@@ -77,6 +79,80 @@ test "of several orders at once, one gets the stacker" {
     replies = simulate(only: [], () => tasks.map_index(3, i => send(count(u64(i), 50), "host-{i}")))
     expect replies.count(reply => reply.ends_with("stacked 50x1")) == 1
     expect replies.count(reply => reply == "refused: busy") == 2
+  })
+}
+
+// ## Presenting and retracting
+
+test "a withdrawal, as the sensors and counters see it" {
+  with_loaded_machine(() => {
+    expect send(sensors()) == "levels 1100"
+    _ = send(count(7, 70))
+    expect send(sensors()) == "stacker levels 1100 order 7"
+    expect send(present(7)) == "order 7 for 70 presented 50x1 20x1"
+    expect send(sensors()) == "shutter levels 1100 order 7"
+    expect send(take_bundle(7)) == "order 7 for 70 taken 50x1 20x1"
+    expect send(sensors()) == "levels 1100"
+    expect send(counters()) == "cycle 1; 50x10: cassette 9 customer 1; 20x10: cassette 9 customer 1"
+  })
+}
+
+test "a cassette is low when it can't fill a bundle" {
+  with_server(() => {
+    _ = send(load([(5, 50), (10, 49), (20, 1), (50, 0)]))
+    expect send(sensors()) == "levels 2110"
+  })
+}
+
+test "a bundle that was never presented goes to the reject bin" {
+  with_loaded_machine(() => {
+    _ = send(count(1, 50))
+    expect send(take_bundle(1)) == "order 1 for 50 stacked 50x1"
+    expect send(retract(1)) == "order 1 for 50 canceled 50x1"
+    expect send(present(1)) == "order 1 for 50 canceled 50x1"
+    expect send(counters()) == "cycle 1; 50x10: cassette 9 reject_bin 1; 20x10: cassette 10"
+  })
+}
+
+test "a bundle that was presented goes to the retract bin" {
+  with_loaded_machine(() => {
+    _ = send(count(1, 50) + present(1))
+    expect send(retract(1)) == "order 1 for 50 retracted 50x1"
+    expect send(take_bundle(1)) == "order 1 for 50 retracted 50x1"
+    expect send(counters()) == "cycle 1; 50x10: cassette 9 retract_bin 1; 20x10: cassette 10"
+  })
+}
+
+test "a late repeat of one order doesn't move the next one's bundle" {
+  with_loaded_machine(() => {
+    _ = send(count(1, 50) + present(1) + take_bundle(1) + count(2, 20))
+    for repeat in [count(1, 50), present(1), take_bundle(1), retract(1)] {
+      expect send(repeat) == "order 1 for 50 taken 50x1"
+    }
+
+    expect send(present(3)) == "refused: unknown_order"
+    expect send(order(2)) == "order 2 for 20 stacked 20x1"
+  })
+}
+
+test "an order that several hosts send at once is paid once" {
+  with_loaded_machine(() => {
+    withdrawal = count(1, 50) + present(1) + take_bundle(1)
+    _ = simulate(only: [], () => tasks.map_index(3, i => send(withdrawal, "host-{i}")))
+    expect send(counters()) == "cycle 1; 50x10: cassette 9 customer 1; 20x10: cassette 10"
+  })
+}
+
+test "when the customer and a retraction race, both are told the same fate" {
+  with_loaded_machine(() => {
+    _ = send(count(1, 50) + present(1))
+    (customer, host) = simulate(
+      only: [],
+      () => tasks.all(() => send(take_bundle(1), "customer"), () => send(retract(1))),
+    )
+    expect customer == host
+    place = if host == "order 1 for 50 taken 50x1" { "customer" } else { "retract_bin" }
+    expect send(counters()) == "cycle 1; 50x10: cassette 9 {place} 1; 20x10: cassette 10"
   })
 }
 

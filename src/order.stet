@@ -1,13 +1,18 @@
 // An order, and what became of it.
+import ./cassette { Cassettes, Place, move_all }
 import ./money { Amount, NotesBySlot }
 
 // The caller chooses it, and it's remembered forever.
 pub type OrderId = u64
 
-// PROTOCOL.md explains each fate. An open order has its bundle in the machine.
-pub table Fate | code: u8 | is_open: Bool {
-  stacked      | 1        | true
-  unpayable    | 7        | false
+// PROTOCOL.md explains each fate. `place` is where it leaves the order's notes.
+pub table Fate | code: u8 | is_open: Bool | place: Place {
+  stacked      | 1        | true          | :stacker
+  presented    | 2        | true          | :shutter
+  taken        | 3        | false         | :customer
+  canceled     | 4        | false         | :reject_bin
+  retracted    | 5        | false         | :retract_bin
+  unpayable    | 7        | false         | :cassette
 }
 
 pub data Order {
@@ -16,4 +21,12 @@ pub data Order {
   fate: Fate,
   cycle: u32,
   bundle: NotesBySlot,  // The counts are 0 unless the whole amount was stacked.
+}
+
+// Gives an open order its next fate, and moves its notes to match.
+pub fn Order.move_bundle(edit self, edit cassettes: Cassettes, fate: Fate) {
+  require @fate.is_open
+
+  move_all(edit cassettes, @fate.place, fate.place)
+  @fate = fate
 }

@@ -13,6 +13,10 @@ pub const header_size = 4
 table RequestKind | code: u8 | payload_size: Size {
   load            | 0x01     | 24
   count           | 0x02     | 12
+  present         | 0x03     | 8
+  retract         | 0x04     | 8
+  take_bundle     | 0x10     | 8
+  sensors         | 0x20     | 0
   counters        | 0x21     | 4
   order           | 0x22     | 8
 }
@@ -45,6 +49,10 @@ fn read_request(kind: RequestKind, edit fields: Cursor) -> Request {
   match kind {
     :load => :command(:load(read_notes(edit fields)))
     :count => :command(:count(fields.be64(), Amount.of(fields.be32()) else fail Refusal.bad_value))
+    :present => :command(:present(fields.be64()))
+    :retract => :command(:retract(fields.be64()))
+    :take_bundle => :command(:take_bundle(fields.be64()))
+    :sensors => :query(:sensors)
     :order => :query(:order(fields.be64()))
     :counters => {
       cycle = fields.be32()
@@ -68,6 +76,14 @@ fn read_notes(edit fields: Cursor) -> NotesBySlot {
 pub fn encode_reply(reply: Reply) -> List<u8> {
   var payload = List<u8>()
   match reply {
+    :sensors(sensors) => {
+      payload.push(byte_of(sensors.has_notes_in_stacker))
+      payload.push(byte_of(sensors.has_notes_at_shutter))
+      for level in sensors.levels { payload.push(level.code) }
+      payload.push(byte_of(sensors.open_order is not none))
+      payload.put_be64(sensors.open_order else 0)
+      frame(0xA0, payload)
+    }
     :counters(cycle, cassettes) => {
       payload.put_be32(cycle)
       for cassette in cassettes {
@@ -92,6 +108,10 @@ pub fn encode_reply(reply: Reply) -> List<u8> {
     }
     :refused(refusal) => frame(0xEE, [refusal.code])
   }
+}
+
+fn byte_of(flag: Bool) -> u8 {
+  if flag { 1 } else { 0 }
 }
 
 fn frame(code: u8, payload: [u8]) -> List<u8> {

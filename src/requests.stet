@@ -3,21 +3,32 @@ import ./cassette { Cassettes }
 import ./money { Amount, NotesBySlot }
 import ./order { Order, OrderId }
 import ./refusal { Refusal }
+import ./sensors { Sensors }
 
 pub type Request = command(Command) | query(Query)
 
-pub type Command = load(NotesBySlot) | count(id: OrderId, amount: Amount)
+pub type Command =
+  | load(NotesBySlot)
+  | count(id: OrderId, amount: Amount)
+  | present(OrderId)
+  | retract(OrderId)
+  | take_bundle(OrderId)
 
 pub type Query =
   | counters(cycle: u32?)  // With none, the current cycle.
   | order(OrderId)
+  | sensors
 
-pub type Reply = counters(cycle: u32, cassettes: Cassettes) | order(Order) | refused(Refusal)
+pub type Reply =
+  | counters(cycle: u32, cassettes: Cassettes)
+  | order(Order)
+  | sensors(Sensors)
+  | refused(Refusal)
 
 // A command's reply is the answer to this query, just after the command.
 pub fn Command.follow_up(self) -> Query {
   match self {
     :load(_) => :counters(none)
-    :count(id, _) => :order(id)
+    :count(id, _) | :present(id) | :retract(id) | :take_bundle(id) => :order(id)
   }
 }

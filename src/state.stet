@@ -7,6 +7,7 @@ import ./money { Amount, NotesBySlot }
 import ./order { Order, OrderId }
 import ./refusal { Refusal }
 import ./requests { Command, Query, Reply }
+import ./sensors
 
 data ClosedCycle { cassettes: Cassettes }
 
@@ -37,6 +38,9 @@ pub fn State.apply(edit self, command: Command) {
   match command {
     :load(notes) => @load(notes)
     :count(id, amount) => @count(id, amount)
+    :present(id) => if @is_latest(id) { @machine.present() }
+    :retract(id) => if @is_latest(id) { @machine.retract() }
+    :take_bundle(id) => if @is_latest(id) { @machine.hand_over() }
   }
 }
 
@@ -58,14 +62,17 @@ fn State.count(edit self, id: OrderId, amount: Amount) {
   if previous is some(ended) { @past_orders.insert(ended.id, ended) }
 }
 
+fn State.is_latest(self, id: OrderId) -> Bool { @machine.latest?.id == some(id) }
+
 pub fn State.order(self, id: OrderId) -> Order? {
-  if @machine.latest is some(latest) and latest.id == id { latest } else { @past_orders.get(id) }
+  if @is_latest(id) { @machine.latest } else { @past_orders.get(id) }
 }
 
 pub fn State.answer(self, query: Query) -> Reply {
   match query {
     :counters(cycle) => @counters(cycle else @machine.cycle)
     :order(id) => :order(@order(id) else return :refused(Refusal.unknown_order))
+    :sensors => :sensors(sensors.read(@machine))
   }
 }
 

@@ -1,0 +1,34 @@
+// What the machine's sensors show.
+import arrays
+import ./cassette { Cassette, is_clear }
+import ./machine { Machine }
+import ./mix { max_bundle_size }
+import ./money { slot_count }
+import ./order { OrderId }
+
+pub table Level | code: u8 {
+  empty         | 0
+  low           | 1
+  enough        | 2
+}
+
+pub data Sensors {
+  has_notes_in_stacker: Bool,
+  has_notes_at_shutter: Bool,
+  levels: [Level; slot_count],
+  open_order: OrderId?,
+}
+
+pub fn read(machine: Machine) -> Sensors {
+  Sensors {
+    has_notes_in_stacker: not is_clear(machine.cassettes, :stacker),
+    has_notes_at_shutter: not is_clear(machine.cassettes, :shutter),
+    levels: arrays.map(machine.cassettes, level_of),
+    open_order: machine.open_order()?.id,
+  }
+}
+
+fn level_of(cassette: Cassette) -> Level {
+  left = cassette.count_in(:cassette)
+  if left == 0 { :empty } else if left < max_bundle_size { :low } else { :enough }
+}
