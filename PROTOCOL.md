@@ -21,7 +21,7 @@ The server closes a connection that's silent for an hour, or takes over 30 secon
 |-|-|-|-|
 | `01` | LOAD | For each of the 4 slots: denomination u32, notes u16 | COUNTERS |
 | `02` | COUNT | order id u64, amount u32 (not 0) | ORDER |
-| `03` | PRESENT | order id u64 | ORDER |
+| `03` | PRESENT | order id u64, timeout u32 in milliseconds, or 0 for none | ORDER |
 | `04` | RETRACT | order id u64 | ORDER |
 | `10` | TAKE | order id u64 | ORDER |
 | `20` | GET_SENSORS | none | SENSORS |
@@ -45,6 +45,9 @@ presented bundle. **RETRACT** moves a stacked bundle to the reject bin, or a pre
 retract bin. If the order isn't at that step, these move nothing, and the reply is the order as it
 stands. So each of them is safe to repeat.
 
+If a presented bundle isn't taken within its timeout, the machine retracts it. Repeating PRESENT
+doesn't extend the time.
+
 ## Replies
 ### ORDER, `A2`
 The id u64, the amount u32, the fate u8, and the cycle u32 in which it was counted. Then its bundle:
@@ -58,6 +61,7 @@ amount was stacked. **Look at the fate,** since an order that has failed gets th
 | 3 | taken | The customer took it | yes |
 | 4 | canceled | Retracted before it was presented | no |
 | 5 | retracted | Retracted from the shutter | no |
+| 6 | uncollected | Retracted from the shutter at its timeout | no |
 | 7 | unpayable | No permitted mix makes the amount, and nothing moved | no |
 
 An order is *open* while it's stacked or presented. Every other fate is final.

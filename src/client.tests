@@ -29,7 +29,9 @@ pub fn count(id: u64, amount: u32) -> List<u8> {
   frame(0x02, concat([id.be_bytes(), amount.be_bytes()]))
 }
 
-pub fn present(id: u64) -> List<u8> { frame(0x03, id.be_bytes()) }
+pub fn present(id: u64, timeout_ms: u32 = 0) -> List<u8> {
+  frame(0x03, concat([id.be_bytes(), timeout_ms.be_bytes()]))
+}
 
 pub fn retract(id: u64) -> List<u8> { frame(0x04, id.be_bytes()) }
 

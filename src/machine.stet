@@ -12,6 +12,7 @@ pub type Machine {
   pub readonly cycle: u32 = 0,
   pub readonly cassettes: Cassettes = [Cassette(Notes {}); slot_count],
   pub readonly latest: Order? = none,  // No earlier order can still be open.
+  collect_by: Moment? = none,          // The deadline of the bundle that was presented last.
 }
   // The shutter has exactly the amount of the order that's presented, and otherwise nothing.
   claim if @latest is some(order) and order.fate is :presented {
@@ -55,9 +56,11 @@ pub fn Machine.count(edit self, id: OrderId, amount: Amount) {
 // ## Moving the latest order's bundle
 // Each of these does nothing unless the bundle is where that motion starts.
 
-pub fn Machine.present(edit self) {
+pub fn Machine.present(edit self, collect_by: Moment?) {
   edit order = @latest else return
-  if order.fate is :stacked { order.move_bundle(edit @cassettes, :presented) }
+  if order.fate is not :stacked { return }
+  order.move_bundle(edit @cassettes, :presented)
+  @collect_by = collect_by
 }
 
 // The customer takes the bundle.
@@ -70,4 +73,14 @@ pub fn Machine.retract(edit self) {
   edit order = @latest else return
   if not order.fate.is_open { return }
   order.move_bundle(edit @cassettes, if order.fate is :stacked { :canceled } else { :retracted })
+}
+
+pub fn Machine.is_overdue(self, now: Moment) -> Bool {
+  @latest?.fate is some(:presented) and @collect_by is some(deadline) and now >= deadline
+}
+
+pub fn Machine.retract_if_overdue(edit self, now: Moment) {
+  if not @is_overdue(now) { return }
+  edit order = @latest else panic("an overdue bundle has an order")
+  order.move_bundle(edit @cassettes, :uncollected)
 }

@@ -1,6 +1,8 @@
 // These tests run the real main on a simulated network, disk and clock.
 import tasks
-import server/scenarios { checkpoint, power_loss, send_sigterm, set_disk_fault, start, write_bytes }
+import server/scenarios {
+  checkpoint, power_loss, send_sigterm, set_disk_fault, start, wait, write_bytes,
+}
 import ./client {
   count, counters, from_hex, load, order, present, retract, send, sensors, take_bundle,
 }
@@ -153,6 +155,49 @@ test "when the customer and a retraction race, both are told the same fate" {
     expect customer == host
     place = if host == "order 1 for 50 taken 50x1" { "customer" } else { "retract_bin" }
     expect send(counters()) == "cycle 1; 50x10: cassette 9 {place} 1; 20x10: cassette 10"
+  })
+}
+
+// ## Uncollected bundles
+
+test "a bundle is retracted at its deadline, which a repeat doesn't extend" {
+  with_loaded_machine(() => {
+    _ = send(count(1, 50) + present(1, 30_000))
+    wait(29s)
+    expect send(present(1, 30_000)) == "order 1 for 50 presented 50x1"
+    wait(1s)
+    expect send(each(order(1), take_bundle(1))) == "order 1 for 50 uncollected 50x1"
+    expect send(counters()) == "cycle 1; 50x10: cassette 9 retract_bin 1; 20x10: cassette 10"
+  })
+}
+
+test "an uncollected bundle doesn't hold up the next order" {
+  with_loaded_machine(() => {
+    _ = send(count(1, 50) + present(1, 1000))
+    wait(1s)
+    expect send(count(2, 20)) == "order 2 for 20 stacked 20x1"
+  })
+}
+
+test "a bundle with no timeout waits, whatever the one before it had" {
+  with_loaded_machine(() => {
+    _ = send(count(1, 50) + present(1, 5000) + take_bundle(1) + count(2, 20))
+    wait(10s)
+    _ = send(present(2))
+    wait(10s)
+    expect send(order(2)) == "order 2 for 20 presented 20x1"
+    expect send(order(1)) == "order 1 for 50 taken 50x1"
+  })
+}
+
+test "a deadline outlives the server" {
+  with_loaded_machine(() => {
+    _ = send(count(1, 50) + present(1, 30_000))
+    power_loss()
+    start([])
+    expect send(order(1), "after") == "order 1 for 50 presented 50x1"
+    wait(30s)
+    expect send(order(1), "after") == "order 1 for 50 uncollected 50x1"
   })
 }
 

@@ -12,6 +12,7 @@ pub table Fate | code: u8 | is_open: Bool | place: Place {
   taken        | 3        | false         | :customer
   canceled     | 4        | false         | :reject_bin
   retracted    | 5        | false         | :retract_bin
+  uncollected  | 6        | false         | :retract_bin
   unpayable    | 7        | false         | :cassette
 }
 

@@ -13,7 +13,7 @@ pub const header_size = 4
 table RequestKind | code: u8 | payload_size: Size {
   load            | 0x01     | 24
   count           | 0x02     | 12
-  present         | 0x03     | 8
+  present         | 0x03     | 12
   retract         | 0x04     | 8
   take_bundle     | 0x10     | 8
   sensors         | 0x20     | 0
@@ -49,7 +49,11 @@ fn read_request(kind: RequestKind, edit fields: Cursor) -> Request {
   match kind {
     :load => :command(:load(read_notes(edit fields)))
     :count => :command(:count(fields.be64(), Amount.of(fields.be32()) else fail Refusal.bad_value))
-    :present => :command(:present(fields.be64()))
+    :present => {
+      id = fields.be64()
+      timeout_ms = fields.be32()
+      :command(:present(id, if timeout_ms == 0 { none } else { Duration.from_ms(timeout_ms) }))
+    }
     :retract => :command(:retract(fields.be64()))
     :take_bundle => :command(:take_bundle(fields.be64()))
     :sensors => :query(:sensors)

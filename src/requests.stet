@@ -10,7 +10,7 @@ pub type Request = command(Command) | query(Query)
 pub type Command =
   | load(NotesBySlot)
   | count(id: OrderId, amount: Amount)
-  | present(OrderId)
+  | present(id: OrderId, timeout: Duration?)
   | retract(OrderId)
   | take_bundle(OrderId)
 
@@ -29,6 +29,6 @@ pub type Reply =
 pub fn Command.follow_up(self) -> Query {
   match self {
     :load(_) => :counters(none)
-    :count(id, _) | :present(id) | :retract(id) | :take_bundle(id) => :order(id)
+    :count(id, _) | :present(id, _) | :retract(id) | :take_bundle(id) => :order(id)
   }
 }

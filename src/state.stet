@@ -34,15 +34,17 @@ pub State is saved_state.Stored {
 
 pub fn State.new() -> State { State {} }
 
-pub fn State.apply(edit self, command: Command) {
+pub fn State.apply(edit self, command: Command, now: Moment) {
   match command {
     :load(notes) => @load(notes)
     :count(id, amount) => @count(id, amount)
-    :present(id) => if @is_latest(id) { @machine.present() }
+    :present(id, timeout) => if @is_latest(id) { @machine.present(timeout.map(wait => now + wait)) }
     :retract(id) => if @is_latest(id) { @machine.retract() }
     :take_bundle(id) => if @is_latest(id) { @machine.hand_over() }
   }
 }
+
+pub fn State.retract_if_overdue(edit self, now: Moment) { @machine.retract_if_overdue(now) }
 
 fn State.load(edit self, notes: NotesBySlot) {
   cycle = @machine.cycle

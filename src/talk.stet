@@ -6,7 +6,7 @@ import server/listener
 import server/rules
 import ./protocol
 import ./refusal { Refusal }
-import ./requests { Command, Reply }
+import ./requests { Reply, Request }
 import ./state { database }
 
 pub const options: listener.Options = listener.Options {
@@ -32,24 +32,33 @@ pub fn handle_connection(edit connection: listener.Connection) {
 pub fn send_goodbye(_socket: net.Conn, _reason: listener.EndReason) {}
 
 fn respond(header: protocol.Header, payload: [u8]) -> Reply {
-  request = protocol.parse_request(header, payload) catch refusal { return :refused(refusal) }
-  match request {
-    :query(query) => database.state().answer(query)
-    :command(command) => run_command(command) catch e {
-      match e {
-        Refusal(refusal) => :refused(refusal)
-        error.Error(failure) => {
-          Log.line("can't save a change: {failure}")
-          :refused(Refusal.not_saved)
-        }
+  run(protocol.parse_request(header, payload)) catch e {
+    match e {
+      Refusal(refusal) => :refused(refusal)
+      error.Error(failure) => {
+        Log.line("can't save a change: {failure}")
+        :refused(Refusal.not_saved)
       }
     }
   }
 }
 
-fn run_command(command: Command) -> Reply {
-  database.change(rules.no_caller(), (state, _) => {
-    state.apply(command)
-    state.answer(command.follow_up())
+fn run(request: Request) -> Reply {
+  retract_uncollected_bundle()
+  match request {
+    :query(query) => database.state().answer(query)
+    :command(command) => database.change(rules.no_caller(), (state, tx) => {
+      state.apply(command, tx.now)
+      state.answer(command.follow_up())
+    })
+  }
+}
+
+// Only a request can see the machine, so doing this before each one has the effect of a timer.
+fn retract_uncollected_bundle() {
+  if not database.state().machine.is_overdue(Clock.now()) { return }
+  database.change(rules.no_caller(), (state, tx) => {
+    tx.allow_when_full()  // Queries have to wait for this change too.
+    state.retract_if_overdue(tx.now)
   })
 }
