@@ -24,6 +24,8 @@ The server closes a connection that's silent for an hour, or takes over 30 secon
 | `03` | PRESENT | order id u64, timeout u32 in milliseconds, or 0 for none | ORDER |
 | `04` | RETRACT | order id u64 | ORDER |
 | `10` | TAKE | order id u64 | ORDER |
+| `11` | INJECT | fault u8, motion u8, skip u16 | SENSORS |
+| `12` | DISARM | none | SENSORS |
 | `20` | GET_SENSORS | none | SENSORS |
 | `21` | GET_COUNTERS | cycle u32, or 0 for the current one | COUNTERS |
 | `22` | GET_ORDER | order id u64 | ORDER |
@@ -48,6 +50,23 @@ stands. So each of them is safe to repeat.
 If a presented bundle isn't taken within its timeout, the machine retracts it. Repeating PRESENT
 doesn't extend the time.
 
+## Faults
+Nothing goes wrong unless you inject it, so a test is repeatable. **INJECT** arms a fault, which lets
+`skip` motions of one kind pass, and strikes the next. If several are due at once, they strike
+successive motions, oldest first. **DISARM** drops all those that haven't struck.
+
+| Motion | Name | Happens |
+|-|-|-|
+| 1 | pick | for each attempt to take a note from a cassette, in slot order |
+
+| Fault | Name | Effect |
+|-|-|-|
+| 1 | double | Two notes go to the reject bin. At a cassette's last note, it's an ordinary pick. |
+| 2 | runs_dry | The cassette is found empty, and the notes that it should have had are uncertain. |
+
+As soon as a cassette has too few notes for the plan, the machine chooses a new mix for the rest of
+the amount. If there's none, it moves the stacked notes to the reject bin and starts again.
+
 ## Replies
 ### ORDER, `A2`
 The id u64, the amount u32, the fate u8, and the cycle u32 in which it was counted. Then its bundle:
@@ -63,6 +82,7 @@ amount was stacked. **Look at the fate,** since an order that has failed gets th
 | 5 | retracted | Retracted from the shutter | no |
 | 6 | uncollected | Retracted from the shutter at its timeout | no |
 | 7 | unpayable | No permitted mix makes the amount, and nothing moved | no |
+| 8 | ran_out | Faults used up notes, and no permitted mix of the rest makes it | no |
 
 An order is *open* while it's stacked or presented. Every other fate is final.
 
@@ -74,6 +94,7 @@ An order is *open* while it's stacked or presented. Every other fate is final.
 | 4 u8 | Each slot's level: 0 for empty, 1 for under 50 notes, or else 2 |
 | u8 | 1 if an order is open |
 | u64 | That order's id, or else 0 |
+| u8 | How many faults are armed |
 
 ### COUNTERS, `A1`
 The cycle as a u32, which is 0 before the first LOAD. Then for each of the 4 slots, the denomination
@@ -102,3 +123,4 @@ One u8, the reason. A refused request has no effect, except that `not_saved` may
 | 5 | unknown_order | No order has that id. |
 | 6 | conflict | That id was used for another amount. |
 | 7 | busy | An order's bundle is still in the machine. |
+| 8 | too_many_faults | 255 faults are armed already. |

@@ -37,6 +37,19 @@ pub fn retract(id: u64) -> List<u8> { frame(0x04, id.be_bytes()) }
 
 pub fn take_bundle(id: u64) -> List<u8> { frame(0x10, id.be_bytes()) }
 
+const faults: List<Text> = ["double", "runs_dry"]
+const motions: List<Text> = ["pick"]
+
+pub fn inject(fault: Str, motion: Str = "pick", skip: u16 = 0) -> List<u8> {
+  frame(0x11, concat([[code_in(faults, fault), code_in(motions, motion)], skip.be_bytes()]))
+}
+
+fn code_in(names: [Text], name: Str) -> u8 {
+  u8(1 + (names.find_where(each => each == name) else panic("no such name")))
+}
+
+pub fn disarm() -> List<u8> { frame(0x12, []) }
+
 pub fn sensors() -> List<u8> { frame(0x20, []) }
 
 pub fn order(id: u64) -> List<u8> { frame(0x22, id.be_bytes()) }
@@ -72,6 +85,7 @@ fn describe(replies: [u8]) -> Text {
 
 const refusals: List<Text> = [
   "bad_frame", "bad_value", "not_saved", "unknown_cycle", "unknown_order", "conflict", "busy",
+  "too_many_faults",
 ]
 
 // Lists the flags that are set, and has a digit for each slot's level, as in "stacker levels 2100".
@@ -86,6 +100,8 @@ fn describe_sensors(edit fields: Cursor) -> Text {
   has_order = fields.u8() == 1
   id = fields.be64()
   if has_order { text.add(" order {id}") }
+  armed = fields.u8()
+  if armed > 0 { text.add(" armed {armed}") }
   text
 }
 

@@ -1,23 +1,97 @@
-// Picks an order's notes from the cassettes into the stacker.
-import ./cassette { Cassettes, is_clear, notes_in, value_in }
-import ./mix { is_payable, max_bundle_size }
-import ./money { Amount, slot_count }
+// Picks an order's notes from the cassettes into the stacker, one at a time and in slot order.
+import ./cassette { Cassettes, is_clear, move_all, notes_in, value_in }
+import ./faults { Faults }
+import ./mix { BundleSize, Mix, is_payable, is_permitted, max_bundle_size }
+import ./money { Amount }
 import ./order { Fate }
 
 // Returns the order's fate.
-pub fn stack(edit cassettes: Cassettes, amount: Amount) -> Fate {
+pub fn stack(edit cassettes: Cassettes, edit faults: Faults, amount: Amount) -> Fate {
   require is_clear(cassettes, :stacker)
-  claim result is :stacked | :unpayable
+  claim result is :stacked | :unpayable | :ran_out
+  claim keeps_notes_inside(old cassettes, cassettes)
+
+  // **Exact bundles.** Whatever went wrong on the way, a bundle has the amount and fits.
   claim if result is :stacked {
-    value_in(cassettes, :stacker) == amount
-  } else {
-    is_clear(cassettes, :stacker)
+    value_in(cassettes, :stacker) == amount and stacked_count(cassettes) <= max_bundle_size
   }
 
-  claim notes_in(cassettes, :shutter) == notes_in(old cassettes, :shutter)
+  // **Refusals.** An order only fails for want of notes if no mix of those that are left makes it.
+  claim (result is :unpayable) == not can_pay(old cassettes, amount)
+  claim if result is :unpayable | :ran_out {
+    not can_pay(cassettes, amount) and is_clear(cassettes, :stacker)
+  }
 
-  plan =
-    mix.choose(notes_in(cassettes, :cassette), u32(amount), max_bundle_size) else return :unpayable
-  for slot in 0..slot_count { cassettes[slot].move(plan[slot], :cassette, :stacker) }
+  // A refusal wastes no notes, and it takes a fault to fail an order that could be paid.
+  claim if result is :unpayable { cassettes == old cassettes }
+  claim if (old faults).armed.is_empty() { result is :stacked | :unpayable }
+
+  var plan = plan_rest(cassettes, amount) else return :unpayable
+  while plan.find_where(count => count > 0) is some(slot) {
+    invariant completes(plan, cassettes, amount)
+    invariant keeps_notes_inside(old cassettes, cassettes)
+    invariant if (old faults).armed.is_empty() { faults.armed.is_empty() }
+
+    edit cassette = cassettes[slot]
+    left = cassette.count_in(:cassette)
+    match faults.strike(:pick) {
+      some(:double) if left >= 2 => cassette.move(2, :cassette, :reject_bin)
+      some(:runs_dry) => cassette.move(left, :cassette, :uncertain)
+      none | some(:double) => {
+        cassette.move(1, :cassette, :stacker)
+        plan[slot] -= 1
+      }
+    }
+
+    if cassette.count_in(:cassette) < plan[slot] {
+      plan = replan(edit cassettes, amount) else return :ran_out
+    }
+  }
+
   :stacked
+}
+
+// Notes can't be taken back out of the stacker. So if those that are in it can't be made up to the
+// amount, they're all discarded, in case a different mix still can.
+fn replan(edit cassettes: Cassettes, amount: Amount) -> Mix? {
+  claim if result is some(plan) {
+    completes(plan, cassettes, amount)
+  } else {
+    not can_pay(cassettes, amount) and is_clear(cassettes, :stacker)
+  }
+
+  claim keeps_notes_inside(old cassettes, cassettes)
+
+  if plan_rest(cassettes, amount) is some(plan) { return plan }
+  move_all(edit cassettes, :stacker, :reject_bin)
+  plan_rest(cassettes, amount)
+}
+
+// Chooses the notes to add to those in the stacker.
+fn plan_rest(cassettes: Cassettes, amount: Amount) -> Mix? {
+  claim if result is some(plan) { completes(plan, cassettes, amount) }
+  claim if is_clear(cassettes, :stacker) { (result is not none) == can_pay(cassettes, amount) }
+
+  rest = amount - value_in(cassettes, :stacker)
+  room = max_bundle_size - stacked_count(cassettes)
+  mix.choose(notes_in(cassettes, :cassette), u32(rest), room)
+}
+
+fn stacked_count(cassettes: Cassettes) -> Int { cassettes.sum(each => each.count_in(:stacker)) }
+
+// ## Terms for the claims
+
+spec fn can_pay(cassettes: Cassettes, amount: Amount) -> Bool {
+  is_payable(notes_in(cassettes, :cassette), amount, max_bundle_size)
+}
+
+spec fn completes(plan: Mix, cassettes: Cassettes, amount: Amount) -> Bool {
+  rest = amount - value_in(cassettes, :stacker)
+  room = max_bundle_size - stacked_count(cassettes)
+  is_permitted(plan, notes_in(cassettes, :cassette), rest, room)
+}
+
+spec fn keeps_notes_inside(before: Cassettes, after: Cassettes) -> Bool {
+  notes_in(after, :shutter) == notes_in(before, :shutter)
+    and notes_in(after, :customer) == notes_in(before, :customer)
 }

@@ -3,6 +3,7 @@ import arrays
 import server/store
 import ./cassette { Cassette, Cassettes, is_clear, notes_in, value_in }
 import ./counting
+import ./faults { Faults, Injection }
 import ./money { Amount, Notes, NotesBySlot, slot_count }
 import ./order { Order, OrderId }
 import ./refusal { Refusal }
@@ -13,6 +14,7 @@ pub type Machine {
   pub readonly cassettes: Cassettes = [Cassette(Notes {}); slot_count],
   pub readonly latest: Order? = none,  // No earlier order can still be open.
   collect_by: Moment? = none,          // The deadline of the bundle that was presented last.
+  pub readonly faults: Faults = Faults(),
 }
   // The shutter has exactly the amount of the order that's presented, and otherwise nothing.
   claim if @latest is some(order) and order.fate is :presented {
@@ -49,7 +51,7 @@ pub fn Machine.load(edit self, notes: NotesBySlot) {
 // Begins a new order, which becomes the latest.
 pub fn Machine.count(edit self, id: OrderId, amount: Amount) {
   @check_idle()
-  fate = counting.stack(edit @cassettes, amount)
+  fate = counting.stack(edit @cassettes, edit @faults, amount)
   @latest = Order { id, amount, fate, cycle: @cycle, bundle: notes_in(@cassettes, :stacker) }
 }
 
@@ -84,3 +86,9 @@ pub fn Machine.retract_if_overdue(edit self, now: Moment) {
   edit order = @latest else panic("an overdue bundle has an order")
   order.move_bundle(edit @cassettes, :uncollected)
 }
+
+// ## Faults
+
+pub fn Machine.inject(edit self, injection: Injection) { @faults.arm(injection) }
+
+pub fn Machine.disarm(edit self) { @faults = Faults() }

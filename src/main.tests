@@ -4,7 +4,8 @@ import server/scenarios {
   checkpoint, power_loss, send_sigterm, set_disk_fault, start, wait, write_bytes,
 }
 import ./client {
-  count, counters, from_hex, load, order, present, retract, send, sensors, take_bundle,
+  count, counters, disarm, from_hex, inject, load, order, present, retract, send, sensors,
+  take_bundle,
 }
 
 with scenarios
@@ -198,6 +199,92 @@ test "a deadline outlives the server" {
     expect send(order(1), "after") == "order 1 for 50 presented 50x1"
     wait(30s)
     expect send(order(1), "after") == "order 1 for 50 uncollected 50x1"
+  })
+}
+
+// ## Doubles, and cassettes that run out
+
+test "a double is discarded, and the note is picked again" {
+  with_loaded_machine(() => {
+    expect send(inject("double", skip: 1)) == "levels 1100 armed 1"
+    expect send(count(1, 100)) == "order 1 for 100 stacked 50x2"
+    expect send(counters())
+      == "cycle 1; 50x10: cassette 6 stacker 2 reject_bin 2; 20x10: cassette 10"
+  })
+}
+
+test "a cassette's last note can't be a double" {
+  with_server(() => {
+    _ = send(load([(50, 1)]) + inject("double"))
+    expect send(count(1, 50)) == "order 1 for 50 stacked 50x1"
+    expect send(sensors()) == "stacker levels 0000 order 1"
+  })
+}
+
+test "when a cassette runs out, the rest of the bundle comes from the others" {
+  with_server(() => {
+    _ = send(load([(50, 3), (10, 9)]) + inject("double", skip: 1))
+    expect send(count(1, 100)) == "order 1 for 100 stacked 50x1 10x5"
+  })
+}
+
+test "when the stacked notes can't be made up to the amount, it starts again" {
+  with_server(() => {
+    _ = send(load([(50, 3), (20, 5)]) + inject("double", skip: 1))
+    expect send(count(1, 100)) == "order 1 for 100 stacked 20x5"
+    expect send(counters()) == "cycle 1; 50x3: reject_bin 3; 20x5: stacker 5"
+  })
+}
+
+test "it starts again if the rest of the amount wouldn't fit in the bundle" {
+  with_server(() => {
+    _ = send(load([(1, 1000), (60, 1), (2, 50)]) + inject("runs_dry", skip: 40))
+    expect send(count(1, 100)) == "order 1 for 100 stacked 1x40 60x1"
+    expect send(counters())
+      == "cycle 1; 1x1000: cassette 960 stacker 40; 60x1: stacker 1; 2x50: reject_bin 40 uncertain 10"
+  })
+}
+
+test "when no mix is left, the order fails and the stacker is cleared" {
+  with_server(() => {
+    _ = send(load([(50, 3), (20, 4)]) + inject("double", skip: 1))
+    expect send(count(1, 100)) == "order 1 for 100 ran_out"
+    expect send(counters()) == "cycle 1; 50x3: reject_bin 3; 20x4: cassette 4"
+    expect send(count(2, 80)) == "order 2 for 80 stacked 20x4"
+  })
+}
+
+test "the notes that are missing from a dry cassette are uncertain" {
+  with_loaded_machine(() => {
+    _ = send(inject("runs_dry"))
+    expect send(count(1, 100)) == "order 1 for 100 stacked 20x5"
+    expect send(counters()) == "cycle 1; 50x10: uncertain 10; 20x10: cassette 5 stacker 5"
+  })
+}
+
+// ## Injecting
+
+test "a fault's countdown carries across orders, and faults that are due together take turns" {
+  with_loaded_machine(() => {
+    _ = send(inject("double", skip: 1) + inject("runs_dry", skip: 1) + count(1, 20) + retract(1))
+    expect send(count(2, 50)) == "order 2 for 50 ran_out"
+    expect send(counters())
+      == "cycle 1; 50x10: reject_bin 2 uncertain 8; 20x10: cassette 9 reject_bin 1"
+  })
+}
+
+test "255 faults can be armed, and then disarmed" {
+  with_loaded_machine(() => {
+    for _ in 0..255 { _ = send(inject("double")) }
+    expect send(inject("double") + sensors()) == "refused: too_many_faults\nlevels 1100 armed 255"
+    expect send(disarm()) == "levels 1100"
+  })
+}
+
+test "an unknown fault or motion is refused" {
+  with_server(() => {
+    fields = each("00 01", "05 01", "01 00", "01 04")
+    expect send(from_hex("BD 11 0004 {fields} 0000")) == "refused: bad_value"
   })
 }
 

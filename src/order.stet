@@ -14,6 +14,7 @@ pub table Fate | code: u8 | is_open: Bool | place: Place {
   retracted    | 5        | false         | :retract_bin
   uncollected  | 6        | false         | :retract_bin
   unpayable    | 7        | false         | :cassette
+  ran_out      | 8        | false         | :reject_bin
 }
 
 pub data Order {

@@ -1,6 +1,7 @@
 // Reads requests from bytes, and writes replies as bytes. PROTOCOL.md describes the format.
 import cursor { Cursor }
 import ./cassette { Place }
+import ./faults { Fault, Injection, Motion }
 import ./money { Amount, Notes, NotesBySlot, slot_count }
 import ./refusal { Refusal }
 import ./requests { Reply, Request }
@@ -16,6 +17,8 @@ table RequestKind | code: u8 | payload_size: Size {
   present         | 0x03     | 12
   retract         | 0x04     | 8
   take_bundle     | 0x10     | 8
+  inject          | 0x11     | 4
+  disarm          | 0x12     | 0
   sensors         | 0x20     | 0
   counters        | 0x21     | 4
   order           | 0x22     | 8
@@ -56,6 +59,8 @@ fn read_request(kind: RequestKind, edit fields: Cursor) -> Request {
     }
     :retract => :command(:retract(fields.be64()))
     :take_bundle => :command(:take_bundle(fields.be64()))
+    :inject => :command(:inject(read_injection(edit fields)))
+    :disarm => :command(:disarm)
     :sensors => :query(:sensors)
     :order => :query(:order(fields.be64()))
     :counters => {
@@ -77,6 +82,14 @@ fn read_notes(edit fields: Cursor) -> NotesBySlot {
   notes
 }
 
+fn read_injection(edit fields: Cursor) -> Injection {
+  fault_code = fields.u8()
+  motion_code = fields.u8()
+  fault = Fault.all.first_where(each => each.code == fault_code) else fail Refusal.bad_value
+  motion = Motion.all.first_where(each => each.code == motion_code) else fail Refusal.bad_value
+  Injection { fault, motion, skip: fields.be16() }
+}
+
 pub fn encode_reply(reply: Reply) -> List<u8> {
   var payload = List<u8>()
   match reply {
@@ -86,6 +99,7 @@ pub fn encode_reply(reply: Reply) -> List<u8> {
       for level in sensors.levels { payload.push(level.code) }
       payload.push(byte_of(sensors.open_order is not none))
       payload.put_be64(sensors.open_order else 0)
+      payload.push(sensors.armed_faults)
       frame(0xA0, payload)
     }
     :counters(cycle, cassettes) => {

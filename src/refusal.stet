@@ -7,4 +7,5 @@ pub table Refusal | code: u8 {
   unknown_order   | 5
   conflict        | 6
   busy            | 7
+  too_many_faults | 8
 }

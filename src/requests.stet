@@ -1,5 +1,6 @@
 // What a caller can ask for, and what it's told, apart from how either is written as bytes.
 import ./cassette { Cassettes }
+import ./faults { Injection }
 import ./money { Amount, NotesBySlot }
 import ./order { Order, OrderId }
 import ./refusal { Refusal }
@@ -13,6 +14,8 @@ pub type Command =
   | present(id: OrderId, timeout: Duration?)
   | retract(OrderId)
   | take_bundle(OrderId)
+  | inject(Injection)
+  | disarm
 
 pub type Query =
   | counters(cycle: u32?)  // With none, the current cycle.
@@ -30,5 +33,6 @@ pub fn Command.follow_up(self) -> Query {
   match self {
     :load(_) => :counters(none)
     :count(id, _) | :present(id, _) | :retract(id) | :take_bundle(id) => :order(id)
+    :inject(_) | :disarm => :sensors
   }
 }

@@ -17,6 +17,7 @@ pub data Sensors {
   has_notes_at_shutter: Bool,
   levels: [Level; slot_count],
   open_order: OrderId?,
+  armed_faults: u8,
 }
 
 pub fn read(machine: Machine) -> Sensors {
@@ -25,6 +26,7 @@ pub fn read(machine: Machine) -> Sensors {
     has_notes_at_shutter: not is_clear(machine.cassettes, :shutter),
     levels: arrays.map(machine.cassettes, level_of),
     open_order: machine.open_order()?.id,
+    armed_faults: u8(machine.faults.armed.size),
   }
 }
 

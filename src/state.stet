@@ -41,6 +41,8 @@ pub fn State.apply(edit self, command: Command, now: Moment) {
     :present(id, timeout) => if @is_latest(id) { @machine.present(timeout.map(wait => now + wait)) }
     :retract(id) => if @is_latest(id) { @machine.retract() }
     :take_bundle(id) => if @is_latest(id) { @machine.hand_over() }
+    :inject(injection) => @machine.inject(injection)
+    :disarm => @machine.disarm()
   }
 }
 
