@@ -23,6 +23,7 @@ The server closes a connection that's silent for an hour, or takes over 30 secon
 | `02` | COUNT | order id u64, amount u32 (not 0) | ORDER |
 | `03` | PRESENT | order id u64, timeout u32 in milliseconds, or 0 for none | ORDER |
 | `04` | RETRACT | order id u64 | ORDER |
+| `05` | CLEAR_JAM | none | SENSORS |
 | `10` | TAKE | order id u64 | ORDER |
 | `11` | INJECT | fault u8, motion u8, skip u16 | SENSORS |
 | `12` | DISARM | none | SENSORS |
@@ -58,20 +59,34 @@ successive motions, oldest first. **DISARM** drops all those that haven't struck
 | Motion | Name | Happens |
 |-|-|-|
 | 1 | pick | for each attempt to take a note from a cassette, in slot order |
+| 2 | present | when PRESENT moves a bundle |
+| 3 | retract | when RETRACT or a timeout moves a bundle |
 
 | Fault | Name | Effect |
 |-|-|-|
 | 1 | double | Two notes go to the reject bin. At a cassette's last note, it's an ordinary pick. |
 | 2 | runs_dry | The cassette is found empty, and the notes that it should have had are uncertain. |
+| 3 | jam | The machine stops until **CLEAR_JAM**. |
 
-As soon as a cassette has too few notes for the plan, the machine chooses a new mix for the rest of
+Only a pick can have faults 1 and 2. As soon as a cassette has too few notes for the plan, the machine chooses a new mix for the rest of
 the amount. If there's none, it moves the stacked notes to the reject bin and starts again.
+
+When the machine stops, its open order ends:
+
+| It stopped while | The notes | The order's fate |
+|-|-|-|
+| picking | The one in transit is uncertain, and those before it stay in the stacker | jammed |
+| retracting from the stacker | stay in the stacker | jammed |
+| presenting, or retracting from the shutter | are uncertain | uncertain |
+
+Once it can run again, it moves whatever is in the stacker to the reject bin. Uncertain notes stay
+uncertain.
 
 ## Replies
 ### ORDER, `A2`
 The id u64, the amount u32, the fate u8, and the cycle u32 in which it was counted. Then its bundle:
-for each of the 4 slots, the denomination u32 and the notes u16. The notes are 0 unless the whole
-amount was stacked. **Look at the fate,** since an order that has failed gets this reply too.
+for each of the 4 slots, the denomination u32 and the notes u16. Those are the notes that were in
+the stacker when counting ended, which fall short of the amount if a fault stopped it. **Look at the fate,** since an order that has failed gets this reply too.
 
 | Fate | Name | Meaning | Paid |
 |-|-|-|-|
@@ -83,13 +98,16 @@ amount was stacked. **Look at the fate,** since an order that has failed gets th
 | 6 | uncollected | Retracted from the shutter at its timeout | no |
 | 7 | unpayable | No permitted mix makes the amount, and nothing moved | no |
 | 8 | ran_out | Faults used up notes, and no permitted mix of the rest makes it | no |
+| 9 | jammed | A jam ended it inside the machine | no |
+| 11 | uncertain | The machine stopped with the bundle near the shutter | maybe |
 
 An order is *open* while it's stacked or presented. Every other fate is final.
 
 ### SENSORS, `A0`
 | Type | Field |
 |-|-|
-| u8 | 1 if the stacker has notes, or else 0 |
+| u8 | 1 if the machine is jammed, or else 0 |
+| u8 | 1 if the stacker has notes |
 | u8 | 1 if the shutter has notes |
 | 4 u8 | Each slot's level: 0 for empty, 1 for under 50 notes, or else 2 |
 | u8 | 1 if an order is open |
@@ -124,3 +142,4 @@ One u8, the reason. A refused request has no effect, except that `not_saved` may
 | 6 | conflict | That id was used for another amount. |
 | 7 | busy | An order's bundle is still in the machine. |
 | 8 | too_many_faults | 255 faults are armed already. |
+| 9 | jammed | A jam has to be cleared before a LOAD or a new COUNT. |

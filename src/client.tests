@@ -35,10 +35,12 @@ pub fn present(id: u64, timeout_ms: u32 = 0) -> List<u8> {
 
 pub fn retract(id: u64) -> List<u8> { frame(0x04, id.be_bytes()) }
 
+pub fn clear_jam() -> List<u8> { frame(0x05, []) }
+
 pub fn take_bundle(id: u64) -> List<u8> { frame(0x10, id.be_bytes()) }
 
-const faults: List<Text> = ["double", "runs_dry"]
-const motions: List<Text> = ["pick"]
+const faults: List<Text> = ["double", "runs_dry", "jam"]
+const motions: List<Text> = ["pick", "present", "retract"]
 
 pub fn inject(fault: Str, motion: Str = "pick", skip: u16 = 0) -> List<u8> {
   frame(0x11, concat([[code_in(faults, fault), code_in(motions, motion)], skip.be_bytes()]))
@@ -85,13 +87,13 @@ fn describe(replies: [u8]) -> Text {
 
 const refusals: List<Text> = [
   "bad_frame", "bad_value", "not_saved", "unknown_cycle", "unknown_order", "conflict", "busy",
-  "too_many_faults",
+  "too_many_faults", "jammed",
 ]
 
 // Lists the flags that are set, and has a digit for each slot's level, as in "stacker levels 2100".
 fn describe_sensors(edit fields: Cursor) -> Text {
   var text = ""
-  for flag in ["stacker", "shutter"] {
+  for flag in ["jammed", "stacker", "shutter"] {
     if fields.u8() == 1 { text.add("{flag} ") }
   }
 

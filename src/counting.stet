@@ -8,7 +8,7 @@ import ./order { Fate }
 // Returns the order's fate.
 pub fn stack(edit cassettes: Cassettes, edit faults: Faults, amount: Amount) -> Fate {
   require is_clear(cassettes, :stacker)
-  claim result is :stacked | :unpayable | :ran_out
+  claim result is :stacked | :unpayable | :ran_out | :jammed
   claim keeps_notes_inside(old cassettes, cassettes)
 
   // **Exact bundles.** Whatever went wrong on the way, a bundle has the amount and fits.
@@ -37,6 +37,10 @@ pub fn stack(edit cassettes: Cassettes, edit faults: Faults, amount: Amount) -> 
     match faults.strike(:pick) {
       some(:double) if left >= 2 => cassette.move(2, :cassette, :reject_bin)
       some(:runs_dry) => cassette.move(left, :cassette, :uncertain)
+      some(:jam) => {
+        cassette.move(1, :cassette, :uncertain)
+        return :jammed
+      }
       none | some(:double) => {
         cassette.move(1, :cassette, :stacker)
         plan[slot] -= 1

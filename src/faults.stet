@@ -7,14 +7,23 @@ const max_armed = 255
 pub table Fault | code: u8 {
   double        | 1  // Two notes come out together.
   runs_dry      | 2  // The cassette turns out to be empty, whatever its counter says.
+  jam           | 3
 }
 
 pub table Motion | code: u8 {
   pick           | 1
+  present        | 2
+  retract        | 3
 }
 
 // `skip` is how many motions of that kind have yet to pass before the fault is due.
-pub data Injection { fault: Fault, motion: Motion, skip: u16 }
+pub data Injection { fault: Fault, motion: Motion, skip: u16 } where can_strike(fault, motion)
+
+pub table can_strike(fault: Fault, motion: Motion) -> Bool {
+  :double or :runs_dry | :pick => true
+  :double or :runs_dry | _     => false
+  :jam                 | _     => true
+}
 
 pub type Faults { pub readonly armed: List<Injection> = [] } where armed.size <= max_armed
 

@@ -1,11 +1,11 @@
 // The mechanism. Nothing here waits or uses a port, so each motion happens in one step.
 import arrays
 import server/store
-import ./cassette { Cassette, Cassettes, is_clear, notes_in, value_in }
+import ./cassette { Cassette, Cassettes, is_clear, move_all, notes_in, value_in }
 import ./counting
-import ./faults { Faults, Injection }
+import ./faults { Faults, Injection, Motion }
 import ./money { Amount, Notes, NotesBySlot, slot_count }
-import ./order { Order, OrderId }
+import ./order { Fate, Order, OrderId }
 import ./refusal { Refusal }
 
 pub type Machine {
@@ -15,6 +15,7 @@ pub type Machine {
   pub readonly latest: Order? = none,  // No earlier order can still be open.
   collect_by: Moment? = none,          // The deadline of the bundle that was presented last.
   pub readonly faults: Faults = Faults(),
+  pub readonly is_jammed: Bool = false,
 }
   // The shutter has exactly the amount of the order that's presented, and otherwise nothing.
   claim if @latest is some(order) and order.fate is :presented {
@@ -22,12 +23,14 @@ pub type Machine {
   } else {
     is_clear(@cassettes, :shutter)
   }
-  // So does the stacker, for an order that's stacked.
+  // So does the stacker, for an order that's stacked. A stopped machine may have notes left in it.
   claim if @latest is some(order) and order.fate is :stacked {
     value_in(@cassettes, :stacker) == order.amount
   } else {
-    is_clear(@cassettes, :stacker)
+    is_clear(@cassettes, :stacker) or @is_jammed
   }
+  // Whatever stops the machine also ends its order.
+  claim if @latest is some(order) and order.fate.is_open { not @is_jammed }
 
 pub Machine is store.Row
 
@@ -38,6 +41,7 @@ pub fn Machine.open_order(self) -> Order? {
 }
 
 fn Machine.check_idle(self) {
+  if @is_jammed { fail Refusal.jammed }
   if @open_order() is not none { fail Refusal.busy }
 }
 
@@ -52,17 +56,18 @@ pub fn Machine.load(edit self, notes: NotesBySlot) {
 pub fn Machine.count(edit self, id: OrderId, amount: Amount) {
   @check_idle()
   fate = counting.stack(edit @cassettes, edit @faults, amount)
-  @latest = Order { id, amount, fate, cycle: @cycle, bundle: notes_in(@cassettes, :stacker) }
+  @is_jammed = fate is :jammed
+  bundle = notes_in(@cassettes, :stacker)
+  @latest = Order { id, amount, fate, cycle: @cycle, bundle }
 }
 
 // ## Moving the latest order's bundle
 // Each of these does nothing unless the bundle is where that motion starts.
 
 pub fn Machine.present(edit self, collect_by: Moment?) {
-  edit order = @latest else return
-  if order.fate is not :stacked { return }
-  order.move_bundle(edit @cassettes, :presented)
+  if @latest?.fate is not some(:stacked) { return }
   @collect_by = collect_by
+  @carry_bundle(:present, :presented)
 }
 
 // The customer takes the bundle.
@@ -72,9 +77,8 @@ pub fn Machine.hand_over(edit self) {
 }
 
 pub fn Machine.retract(edit self) {
-  edit order = @latest else return
-  if not order.fate.is_open { return }
-  order.move_bundle(edit @cassettes, if order.fate is :stacked { :canceled } else { :retracted })
+  order = @open_order() else return
+  @carry_bundle(:retract, if order.fate is :stacked { :canceled } else { :retracted })
 }
 
 pub fn Machine.is_overdue(self, now: Moment) -> Bool {
@@ -82,9 +86,20 @@ pub fn Machine.is_overdue(self, now: Moment) -> Bool {
 }
 
 pub fn Machine.retract_if_overdue(edit self, now: Moment) {
-  if not @is_overdue(now) { return }
-  edit order = @latest else panic("an overdue bundle has an order")
-  order.move_bundle(edit @cassettes, :uncollected)
+  if @is_overdue(now) { @carry_bundle(:retract, :uncollected) }
+}
+
+// Carries the open order's bundle toward its next fate. If a fault stops it on the way to or from
+// the shutter, there's no telling whether the customer could reach it.
+fn Machine.carry_bundle(edit self, motion: Motion, goal: Fate) {
+  proved require @latest is some(order) and order.fate.can_become(goal)
+  proved require goal is :presented | :canceled | :retracted | :uncollected
+
+  edit order = @latest else panic("an order is open")
+  if @faults.strike(motion) is none { return order.move_bundle(edit @cassettes, goal) }
+
+  order.move_bundle(edit @cassettes, if goal is :canceled { :jammed } else { :uncertain })
+  @is_jammed = true
 }
 
 // ## Faults
@@ -92,3 +107,10 @@ pub fn Machine.retract_if_overdue(edit self, now: Moment) {
 pub fn Machine.inject(edit self, injection: Injection) { @faults.arm(injection) }
 
 pub fn Machine.disarm(edit self) { @faults = Faults() }
+
+// The notes that the jam left in the stacker are discarded. Uncertain ones stay uncertain.
+pub fn Machine.clear_jam(edit self) {
+  if not @is_jammed { return }
+  @is_jammed = false
+  move_all(edit @cassettes, :stacker, :reject_bin)
+}

@@ -4,8 +4,8 @@ import server/scenarios {
   checkpoint, power_loss, send_sigterm, set_disk_fault, start, wait, write_bytes,
 }
 import ./client {
-  count, counters, disarm, from_hex, inject, load, order, present, retract, send, sensors,
-  take_bundle,
+  clear_jam, count, counters, disarm, from_hex, inject, load, order, present, retract, send,
+  sensors, take_bundle,
 }
 
 with scenarios
@@ -262,6 +262,59 @@ test "the notes that are missing from a dry cassette are uncertain" {
   })
 }
 
+// ## Jams
+
+test "a jam while counting ends the order, and stops the machine until it's cleared" {
+  with_loaded_machine(() => {
+    _ = send(inject("jam", skip: 2))
+    expect send(count(1, 200)) == "order 1 for 200 jammed 50x2"
+    expect send(sensors()) == "jammed stacker levels 1100"
+    expect send(present(1)) == "order 1 for 200 jammed 50x2"
+    expect send(count(2, 50) + load([])) == "refused: jammed\nrefused: jammed"
+
+    expect send(clear_jam()) == "levels 1100"
+    expect send(count(1, 200) + present(1))
+      == "order 1 for 200 jammed 50x2\norder 1 for 200 jammed 50x2"
+    expect send(counters())
+      == "cycle 1; 50x10: cassette 7 reject_bin 2 uncertain 1; 20x10: cassette 10"
+    expect send(count(2, 20)) == "order 2 for 20 stacked 20x1"
+  })
+}
+
+test "a jam on the way to or from the shutter leaves the bundle uncertain" {
+  with_loaded_machine(() => {
+    _ = send(inject("jam", each("present", "retract")) + count(1, 100) + present(1))
+    expect send(retract(1)) == "order 1 for 100 uncertain 50x2"
+    expect send(sensors()) == "jammed levels 1100"
+    _ = send(clear_jam() + take_bundle(1))
+    expect send(counters()) == "cycle 1; 50x10: cassette 8 uncertain 2; 20x10: cassette 10"
+  })
+}
+
+test "a jam can strike the retraction of an uncollected bundle" {
+  with_loaded_machine(() => {
+    _ = send(inject("jam", "retract") + count(1, 100) + present(1, 1000))
+    wait(1s)
+    expect send(count(2, 20) + order(1)) == "refused: jammed\norder 1 for 100 uncertain 50x2"
+  })
+}
+
+test "a jam while canceling leaves the bundle inside" {
+  with_loaded_machine(() => {
+    _ = send(inject("jam", "retract") + count(1, 100))
+    expect send(retract(1)) == "order 1 for 100 jammed 50x2"
+    _ = send(clear_jam())
+    expect send(counters()) == "cycle 1; 50x10: cassette 8 reject_bin 2; 20x10: cassette 10"
+  })
+}
+
+test "clearing a jam that isn't there leaves a stacked bundle alone" {
+  with_loaded_machine(() => {
+    _ = send(count(1, 100))
+    expect send(clear_jam()) == "stacker levels 1100 order 1"
+  })
+}
+
 // ## Injecting
 
 test "a fault's countdown carries across orders, and faults that are due together take turns" {
@@ -281,9 +334,9 @@ test "255 faults can be armed, and then disarmed" {
   })
 }
 
-test "an unknown fault or motion is refused" {
+test "an unknown or impossible fault is refused" {
   with_server(() => {
-    fields = each("00 01", "05 01", "01 00", "01 04")
+    fields = each("00 01", "05 01", "01 00", "01 04", "01 02", "02 03")
     expect send(from_hex("BD 11 0004 {fields} 0000")) == "refused: bad_value"
   })
 }

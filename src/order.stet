@@ -15,6 +15,16 @@ pub table Fate | code: u8 | is_open: Bool | place: Place {
   uncollected  | 6        | false         | :retract_bin
   unpayable    | 7        | false         | :cassette
   ran_out      | 8        | false         | :reject_bin
+  jammed       | 9        | false         | :stacker
+  uncertain    | 11       | false         | :uncertain
+}
+
+pub fn Fate.can_become(self, next: Fate) -> Bool {
+  match self {
+    :stacked => next is :presented | :canceled | :jammed | :uncertain
+    :presented => next is :taken | :retracted | :uncollected | :uncertain
+    else => false
+  }
 }
 
 pub data Order {
@@ -22,12 +32,12 @@ pub data Order {
   amount: Amount,
   fate: Fate,
   cycle: u32,
-  bundle: NotesBySlot,  // The counts are 0 unless the whole amount was stacked.
+  bundle: NotesBySlot,  // The notes that were in the stacker when counting ended.
 }
 
 // Gives an open order its next fate, and moves its notes to match.
 pub fn Order.move_bundle(edit self, edit cassettes: Cassettes, fate: Fate) {
-  require @fate.is_open
+  proved require @fate.can_become(fate)
 
   move_all(edit cassettes, @fate.place, fate.place)
   @fate = fate

@@ -1,7 +1,7 @@
 // Reads requests from bytes, and writes replies as bytes. PROTOCOL.md describes the format.
 import cursor { Cursor }
 import ./cassette { Place }
-import ./faults { Fault, Injection, Motion }
+import ./faults { Fault, Injection, Motion, can_strike }
 import ./money { Amount, Notes, NotesBySlot, slot_count }
 import ./refusal { Refusal }
 import ./requests { Reply, Request }
@@ -16,6 +16,7 @@ table RequestKind | code: u8 | payload_size: Size {
   count           | 0x02     | 12
   present         | 0x03     | 12
   retract         | 0x04     | 8
+  clear_jam       | 0x05     | 0
   take_bundle     | 0x10     | 8
   inject          | 0x11     | 4
   disarm          | 0x12     | 0
@@ -58,6 +59,7 @@ fn read_request(kind: RequestKind, edit fields: Cursor) -> Request {
       :command(:present(id, if timeout_ms == 0 { none } else { Duration.from_ms(timeout_ms) }))
     }
     :retract => :command(:retract(fields.be64()))
+    :clear_jam => :command(:clear_jam)
     :take_bundle => :command(:take_bundle(fields.be64()))
     :inject => :command(:inject(read_injection(edit fields)))
     :disarm => :command(:disarm)
@@ -87,6 +89,7 @@ fn read_injection(edit fields: Cursor) -> Injection {
   motion_code = fields.u8()
   fault = Fault.all.first_where(each => each.code == fault_code) else fail Refusal.bad_value
   motion = Motion.all.first_where(each => each.code == motion_code) else fail Refusal.bad_value
+  if not can_strike(fault, motion) { fail Refusal.bad_value }
   Injection { fault, motion, skip: fields.be16() }
 }
 
@@ -94,6 +97,7 @@ pub fn encode_reply(reply: Reply) -> List<u8> {
   var payload = List<u8>()
   match reply {
     :sensors(sensors) => {
+      payload.push(byte_of(sensors.is_jammed))
       payload.push(byte_of(sensors.has_notes_in_stacker))
       payload.push(byte_of(sensors.has_notes_at_shutter))
       for level in sensors.levels { payload.push(level.code) }

@@ -8,4 +8,5 @@ pub table Refusal | code: u8 {
   conflict        | 6
   busy            | 7
   too_many_faults | 8
+  jammed          | 9
 }

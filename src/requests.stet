@@ -13,6 +13,7 @@ pub type Command =
   | count(id: OrderId, amount: Amount)
   | present(id: OrderId, timeout: Duration?)
   | retract(OrderId)
+  | clear_jam
   | take_bundle(OrderId)
   | inject(Injection)
   | disarm
@@ -33,6 +34,6 @@ pub fn Command.follow_up(self) -> Query {
   match self {
     :load(_) => :counters(none)
     :count(id, _) | :present(id, _) | :retract(id) | :take_bundle(id) => :order(id)
-    :inject(_) | :disarm => :sensors
+    :clear_jam | :inject(_) | :disarm => :sensors
   }
 }

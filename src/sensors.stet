@@ -13,6 +13,7 @@ pub table Level | code: u8 {
 }
 
 pub data Sensors {
+  is_jammed: Bool,
   has_notes_in_stacker: Bool,
   has_notes_at_shutter: Bool,
   levels: [Level; slot_count],
@@ -22,6 +23,7 @@ pub data Sensors {
 
 pub fn read(machine: Machine) -> Sensors {
   Sensors {
+    is_jammed: machine.is_jammed,
     has_notes_in_stacker: not is_clear(machine.cassettes, :stacker),
     has_notes_at_shutter: not is_clear(machine.cassettes, :shutter),
     levels: arrays.map(machine.cassettes, level_of),

@@ -40,6 +40,7 @@ pub fn State.apply(edit self, command: Command, now: Moment) {
     :count(id, amount) => @count(id, amount)
     :present(id, timeout) => if @is_latest(id) { @machine.present(timeout.map(wait => now + wait)) }
     :retract(id) => if @is_latest(id) { @machine.retract() }
+    :clear_jam => @machine.clear_jam()
     :take_bundle(id) => if @is_latest(id) { @machine.hand_over() }
     :inject(injection) => @machine.inject(injection)
     :disarm => @machine.disarm()
