@@ -27,6 +27,7 @@ The server closes a connection that's silent for an hour, or takes over 30 secon
 | `10` | TAKE | order id u64 | ORDER |
 | `11` | INJECT | fault u8, motion u8, skip u16 | SENSORS |
 | `12` | DISARM | none | SENSORS |
+| `13` | POWER | u8: 0 for off, or 1 for on | SENSORS |
 | `20` | GET_SENSORS | none | SENSORS |
 | `21` | GET_COUNTERS | cycle u32, or 0 for the current one | COUNTERS |
 | `22` | GET_ORDER | order id u64 | ORDER |
@@ -67,17 +68,22 @@ successive motions, oldest first. **DISARM** drops all those that haven't struck
 | 1 | double | Two notes go to the reject bin. At a cassette's last note, it's an ordinary pick. |
 | 2 | runs_dry | The cassette is found empty, and the notes that it should have had are uncertain. |
 | 3 | jam | The machine stops until **CLEAR_JAM**. |
+| 4 | power_loss | The machine stops until **POWER** 1. |
 
 Only a pick can have faults 1 and 2. As soon as a cassette has too few notes for the plan, the machine chooses a new mix for the rest of
 the amount. If there's none, it moves the stacked notes to the reject bin and starts again.
+
+If a power loss strikes a request, the server closes that connection with no reply, and doesn't run
+the requests after it. Connect again and ask for the order. **POWER** 0 cuts the power at once, and
+is answered. The server goes on answering while the power is off.
 
 When the machine stops, its open order ends:
 
 | It stopped while | The notes | The order's fate |
 |-|-|-|
-| picking | The one in transit is uncertain, and those before it stay in the stacker | jammed |
-| retracting from the stacker | stay in the stacker | jammed |
-| presenting, or retracting from the shutter | are uncertain | uncertain |
+| picking | The one in transit is uncertain, and those before it stay in the stacker | jammed or power_lost |
+| the bundle was stacked, or being retracted from the stacker | stay in the stacker | jammed or power_lost |
+| the bundle was at the shutter, or on its way there or back | are uncertain | uncertain |
 
 Once it can run again, it moves whatever is in the stacker to the reject bin. Uncertain notes stay
 uncertain.
@@ -99,6 +105,7 @@ the stacker when counting ended, which fall short of the amount if a fault stopp
 | 7 | unpayable | No permitted mix makes the amount, and nothing moved | no |
 | 8 | ran_out | Faults used up notes, and no permitted mix of the rest makes it | no |
 | 9 | jammed | A jam ended it inside the machine | no |
+| 10 | power_lost | A power loss ended it inside the machine | no |
 | 11 | uncertain | The machine stopped with the bundle near the shutter | maybe |
 
 An order is *open* while it's stacked or presented. Every other fate is final.
@@ -106,7 +113,8 @@ An order is *open* while it's stacked or presented. Every other fate is final.
 ### SENSORS, `A0`
 | Type | Field |
 |-|-|
-| u8 | 1 if the machine is jammed, or else 0 |
+| u8 | 1 if the power is off, or else 0 |
+| u8 | 1 if the machine is jammed |
 | u8 | 1 if the stacker has notes |
 | u8 | 1 if the shutter has notes |
 | 4 u8 | Each slot's level: 0 for empty, 1 for under 50 notes, or else 2 |
@@ -143,3 +151,4 @@ One u8, the reason. A refused request has no effect, except that `not_saved` may
 | 7 | busy | An order's bundle is still in the machine. |
 | 8 | too_many_faults | 255 faults are armed already. |
 | 9 | jammed | A jam has to be cleared before a LOAD or a new COUNT. |
+| 10 | no_power | The power has to be on for a LOAD or a new COUNT. |

@@ -39,7 +39,7 @@ pub fn clear_jam() -> List<u8> { frame(0x05, []) }
 
 pub fn take_bundle(id: u64) -> List<u8> { frame(0x10, id.be_bytes()) }
 
-const faults: List<Text> = ["double", "runs_dry", "jam"]
+const faults: List<Text> = ["double", "runs_dry", "jam", "power_loss"]
 const motions: List<Text> = ["pick", "present", "retract"]
 
 pub fn inject(fault: Str, motion: Str = "pick", skip: u16 = 0) -> List<u8> {
@@ -51,6 +51,10 @@ fn code_in(names: [Text], name: Str) -> u8 {
 }
 
 pub fn disarm() -> List<u8> { frame(0x12, []) }
+
+pub fn cut_power() -> List<u8> { frame(0x13, [0]) }
+
+pub fn restore_power() -> List<u8> { frame(0x13, [1]) }
 
 pub fn sensors() -> List<u8> { frame(0x20, []) }
 
@@ -87,13 +91,13 @@ fn describe(replies: [u8]) -> Text {
 
 const refusals: List<Text> = [
   "bad_frame", "bad_value", "not_saved", "unknown_cycle", "unknown_order", "conflict", "busy",
-  "too_many_faults", "jammed",
+  "too_many_faults", "jammed", "no_power",
 ]
 
 // Lists the flags that are set, and has a digit for each slot's level, as in "stacker levels 2100".
 fn describe_sensors(edit fields: Cursor) -> Text {
   var text = ""
-  for flag in ["jammed", "stacker", "shutter"] {
+  for flag in ["off", "jammed", "stacker", "shutter"] {
     if fields.u8() == 1 { text.add("{flag} ") }
   }
 

@@ -8,7 +8,7 @@ import ./order { Fate }
 // Returns the order's fate.
 pub fn stack(edit cassettes: Cassettes, edit faults: Faults, amount: Amount) -> Fate {
   require is_clear(cassettes, :stacker)
-  claim result is :stacked | :unpayable | :ran_out | :jammed
+  claim result is :stacked | :unpayable | :ran_out | :jammed | :power_lost
   claim keeps_notes_inside(old cassettes, cassettes)
 
   // **Exact bundles.** Whatever went wrong on the way, a bundle has the amount and fits.
@@ -34,12 +34,13 @@ pub fn stack(edit cassettes: Cassettes, edit faults: Faults, amount: Amount) -> 
 
     edit cassette = cassettes[slot]
     left = cassette.count_in(:cassette)
-    match faults.strike(:pick) {
+    fault = faults.strike(:pick)
+    match fault {
       some(:double) if left >= 2 => cassette.move(2, :cassette, :reject_bin)
       some(:runs_dry) => cassette.move(left, :cassette, :uncertain)
-      some(:jam) => {
+      some(:jam | :power_loss) => {
         cassette.move(1, :cassette, :uncertain)
-        return :jammed
+        return if fault is some(:jam) { :jammed } else { :power_lost }
       }
       none | some(:double) => {
         cassette.move(1, :cassette, :stacker)

@@ -8,6 +8,7 @@ pub table Fault | code: u8 {
   double        | 1  // Two notes come out together.
   runs_dry      | 2  // The cassette turns out to be empty, whatever its counter says.
   jam           | 3
+  power_loss    | 4
 }
 
 pub table Motion | code: u8 {
@@ -22,7 +23,7 @@ pub data Injection { fault: Fault, motion: Motion, skip: u16 } where can_strike(
 pub table can_strike(fault: Fault, motion: Motion) -> Bool {
   :double or :runs_dry | :pick => true
   :double or :runs_dry | _     => false
-  :jam                 | _     => true
+  :jam or :power_loss  | _     => true
 }
 
 pub type Faults { pub readonly armed: List<Injection> = [] } where armed.size <= max_armed

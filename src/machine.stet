@@ -16,6 +16,7 @@ pub type Machine {
   collect_by: Moment? = none,          // The deadline of the bundle that was presented last.
   pub readonly faults: Faults = Faults(),
   pub readonly is_jammed: Bool = false,
+  pub readonly has_power: Bool = true,
 }
   // The shutter has exactly the amount of the order that's presented, and otherwise nothing.
   claim if @latest is some(order) and order.fate is :presented {
@@ -27,10 +28,10 @@ pub type Machine {
   claim if @latest is some(order) and order.fate is :stacked {
     value_in(@cassettes, :stacker) == order.amount
   } else {
-    is_clear(@cassettes, :stacker) or @is_jammed
+    is_clear(@cassettes, :stacker) or @is_jammed or not @has_power
   }
   // Whatever stops the machine also ends its order.
-  claim if @latest is some(order) and order.fate.is_open { not @is_jammed }
+  claim if @latest is some(order) and order.fate.is_open { @has_power and not @is_jammed }
 
 pub Machine is store.Row
 
@@ -41,6 +42,7 @@ pub fn Machine.open_order(self) -> Order? {
 }
 
 fn Machine.check_idle(self) {
+  if not @has_power { fail Refusal.no_power }
   if @is_jammed { fail Refusal.jammed }
   if @open_order() is not none { fail Refusal.busy }
 }
@@ -57,6 +59,7 @@ pub fn Machine.count(edit self, id: OrderId, amount: Amount) {
   @check_idle()
   fate = counting.stack(edit @cassettes, edit @faults, amount)
   @is_jammed = fate is :jammed
+  @has_power = fate is not :power_lost
   bundle = notes_in(@cassettes, :stacker)
   @latest = Order { id, amount, fate, cycle: @cycle, bundle }
 }
@@ -96,10 +99,19 @@ fn Machine.carry_bundle(edit self, motion: Motion, goal: Fate) {
   proved require goal is :presented | :canceled | :retracted | :uncollected
 
   edit order = @latest else panic("an order is open")
-  if @faults.strike(motion) is none { return order.move_bundle(edit @cassettes, goal) }
-
-  order.move_bundle(edit @cassettes, if goal is :canceled { :jammed } else { :uncertain })
-  @is_jammed = true
+  is_inside = goal is :canceled
+  match @faults.strike(motion) {
+    none => order.move_bundle(edit @cassettes, goal)
+    some(:jam) => {
+      order.move_bundle(edit @cassettes, if is_inside { :jammed } else { :uncertain })
+      @is_jammed = true
+    }
+    some(:power_loss) => {
+      order.move_bundle(edit @cassettes, if is_inside { :power_lost } else { :uncertain })
+      @has_power = false
+    }
+    some(:double | :runs_dry) => panic("only a pick can have this fault")
+  }
 }
 
 // ## Faults
@@ -108,9 +120,28 @@ pub fn Machine.inject(edit self, injection: Injection) { @faults.arm(injection) 
 
 pub fn Machine.disarm(edit self) { @faults = Faults() }
 
-// The notes that the jam left in the stacker are discarded. Uncertain ones stay uncertain.
+// A presented bundle becomes uncertain, since the customer could take it with no sensor to see.
+pub fn Machine.cut_power(edit self) {
+  if edit @latest is some(order) and order.fate.is_open {
+    order.move_bundle(
+      edit @cassettes,
+      if order.fate is :stacked { :power_lost } else { :uncertain },
+    )
+  }
+
+  @has_power = false
+}
+
+// ## Recovering
+// When the machine can run again, it discards the notes that were left in the stacker. Uncertain
+// notes stay uncertain.
+
 pub fn Machine.clear_jam(edit self) {
-  if not @is_jammed { return }
+  if @is_jammed and @has_power { move_all(edit @cassettes, :stacker, :reject_bin) }
   @is_jammed = false
-  move_all(edit @cassettes, :stacker, :reject_bin)
+}
+
+pub fn Machine.restore_power(edit self) {
+  if not @has_power and not @is_jammed { move_all(edit @cassettes, :stacker, :reject_bin) }
+  @has_power = true
 }

@@ -4,8 +4,8 @@ import server/scenarios {
   checkpoint, power_loss, send_sigterm, set_disk_fault, start, wait, write_bytes,
 }
 import ./client {
-  clear_jam, count, counters, disarm, from_hex, inject, load, order, present, retract, send,
-  sensors, take_bundle,
+  clear_jam, count, counters, cut_power, disarm, from_hex, inject, load, order, present,
+  restore_power, retract, send, sensors, take_bundle,
 }
 
 with scenarios
@@ -312,6 +312,74 @@ test "clearing a jam that isn't there leaves a stacked bundle alone" {
   with_loaded_machine(() => {
     _ = send(count(1, 100))
     expect send(clear_jam()) == "stacker levels 1100 order 1"
+  })
+}
+
+// ## Power losses
+
+test "a power loss while counting drops the caller, who can ask what happened" {
+  with_loaded_machine(() => {
+    _ = send(inject("power_loss", skip: 1))
+    reply = write_bytes("dropped", count(1, 100) + restore_power(), 1s)
+    expect reply.bytes() == "" and reply.is_closed()
+
+    expect send(sensors()) == "off stacker levels 1100"
+    expect send(count(1, 100)) == "order 1 for 100 power_lost 50x1"
+    expect send(count(2, 50) + load([])) == "refused: no_power\nrefused: no_power"
+    expect send(restore_power()) == "levels 1100"
+    expect send(counters())
+      == "cycle 1; 50x10: cassette 8 reject_bin 1 uncertain 1; 20x10: cassette 10"
+  })
+}
+
+test "an order that may have been paid as the power failed isn't paid again" {
+  with_loaded_machine(() => {
+    _ = send(inject("power_loss", "present"))
+    expect send(count(1, 100) + present(1), "dropped") == "order 1 for 100 stacked 50x2"
+    _ = send(restore_power())
+    for repeat in [count(1, 100), present(1), take_bundle(1)] {
+      expect send(repeat) == "order 1 for 100 uncertain 50x2"
+    }
+
+    expect send(counters()) == "cycle 1; 50x10: cassette 8 uncertain 2; 20x10: cassette 10"
+  })
+}
+
+test "cutting the power ends a stacked order, and leaves a presented one uncertain" {
+  with_loaded_machine(() => {
+    _ = send(count(1, 50))
+    expect send(cut_power()) == "off stacker levels 1100"
+    _ = send(restore_power() + count(2, 20) + present(2))
+    expect send(cut_power()) == "off levels 1100"
+    expect send(order(1)) == "order 1 for 50 power_lost 50x1"
+    expect send(order(2)) == "order 2 for 20 uncertain 20x1"
+    expect send(counters())
+      == "cycle 1; 50x10: cassette 9 reject_bin 1; 20x10: cassette 9 uncertain 1"
+  })
+}
+
+test "a jam and a power loss each have to be put right, in either order" {
+  with_loaded_machine(() => {
+    _ = send(inject("jam", skip: 1) + count(1, 100) + cut_power())
+    expect send(restore_power()) == "jammed stacker levels 1100"
+    _ = send(cut_power())
+    expect send(clear_jam()) == "off stacker levels 1100"
+    expect send(restore_power()) == "levels 1100"
+  })
+}
+
+test "a power loss at a timeout doesn't drop whoever asks next" {
+  with_loaded_machine(() => {
+    _ = send(inject("power_loss", "retract") + count(1, 100) + present(1, 1000))
+    wait(1s)
+    expect send(take_bundle(1)) == "order 1 for 100 uncertain 50x2"
+    expect send(sensors()) == "off levels 1100"
+  })
+}
+
+test "the power is either on or off" {
+  with_server(() => {
+    expect send(from_hex("BD 13 0001 02")) == "refused: bad_value"
   })
 }
 

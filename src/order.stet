@@ -16,12 +16,13 @@ pub table Fate | code: u8 | is_open: Bool | place: Place {
   unpayable    | 7        | false         | :cassette
   ran_out      | 8        | false         | :reject_bin
   jammed       | 9        | false         | :stacker
+  power_lost   | 10       | false         | :stacker
   uncertain    | 11       | false         | :uncertain
 }
 
 pub fn Fate.can_become(self, next: Fate) -> Bool {
   match self {
-    :stacked => next is :presented | :canceled | :jammed | :uncertain
+    :stacked => next is :presented | :canceled | :jammed | :power_lost | :uncertain
     :presented => next is :taken | :retracted | :uncollected | :uncertain
     else => false
   }

@@ -20,6 +20,7 @@ table RequestKind | code: u8 | payload_size: Size {
   take_bundle     | 0x10     | 8
   inject          | 0x11     | 4
   disarm          | 0x12     | 0
+  power           | 0x13     | 1
   sensors         | 0x20     | 0
   counters        | 0x21     | 4
   order           | 0x22     | 8
@@ -63,6 +64,11 @@ fn read_request(kind: RequestKind, edit fields: Cursor) -> Request {
     :take_bundle => :command(:take_bundle(fields.be64()))
     :inject => :command(:inject(read_injection(edit fields)))
     :disarm => :command(:disarm)
+    :power => match fields.u8() {
+      0 => :command(:cut_power)
+      1 => :command(:restore_power)
+      else => fail Refusal.bad_value
+    }
     :sensors => :query(:sensors)
     :order => :query(:order(fields.be64()))
     :counters => {
@@ -97,6 +103,7 @@ pub fn encode_reply(reply: Reply) -> List<u8> {
   var payload = List<u8>()
   match reply {
     :sensors(sensors) => {
+      payload.push(byte_of(not sensors.has_power))
       payload.push(byte_of(sensors.is_jammed))
       payload.push(byte_of(sensors.has_notes_in_stacker))
       payload.push(byte_of(sensors.has_notes_at_shutter))

@@ -9,4 +9,5 @@ pub table Refusal | code: u8 {
   busy            | 7
   too_many_faults | 8
   jammed          | 9
+  no_power        | 10
 }

@@ -17,6 +17,8 @@ pub type Command =
   | take_bundle(OrderId)
   | inject(Injection)
   | disarm
+  | cut_power
+  | restore_power
 
 pub type Query =
   | counters(cycle: u32?)  // With none, the current cycle.
@@ -34,6 +36,6 @@ pub fn Command.follow_up(self) -> Query {
   match self {
     :load(_) => :counters(none)
     :count(id, _) | :present(id, _) | :retract(id) | :take_bundle(id) => :order(id)
-    :clear_jam | :inject(_) | :disarm => :sensors
+    :clear_jam | :inject(_) | :disarm | :cut_power | :restore_power => :sensors
   }
 }

@@ -13,6 +13,7 @@ pub table Level | code: u8 {
 }
 
 pub data Sensors {
+  has_power: Bool,
   is_jammed: Bool,
   has_notes_in_stacker: Bool,
   has_notes_at_shutter: Bool,
@@ -23,6 +24,7 @@ pub data Sensors {
 
 pub fn read(machine: Machine) -> Sensors {
   Sensors {
+    has_power: machine.has_power,
     is_jammed: machine.is_jammed,
     has_notes_in_stacker: not is_clear(machine.cassettes, :stacker),
     has_notes_at_shutter: not is_clear(machine.cassettes, :shutter),

@@ -34,7 +34,15 @@ pub State is saved_state.Stored {
 
 pub fn State.new() -> State { State {} }
 
-pub fn State.apply(edit self, command: Command, now: Moment) {
+// Returns none if a power loss struck the command, which is then never answered.
+pub fn State.run(edit self, command: Command, now: Moment) -> Reply? {
+  had_power = @machine.has_power
+  @apply(command, now)
+  was_struck = had_power and not @machine.has_power and command is not :cut_power
+  if was_struck { none } else { @answer(command.follow_up()) }
+}
+
+fn State.apply(edit self, command: Command, now: Moment) {
   match command {
     :load(notes) => @load(notes)
     :count(id, amount) => @count(id, amount)
@@ -44,6 +52,8 @@ pub fn State.apply(edit self, command: Command, now: Moment) {
     :take_bundle(id) => if @is_latest(id) { @machine.hand_over() }
     :inject(injection) => @machine.inject(injection)
     :disarm => @machine.disarm()
+    :cut_power => @machine.cut_power()
+    :restore_power => @machine.restore_power()
   }
 }
 

@@ -23,7 +23,7 @@ pub fn handle_connection(edit connection: listener.Connection) {
     // After a bad header there's no telling where the next frame starts, so the connection ends.
     header = protocol.parse_header(connection.read_exact(protocol.header_size))
       else return connection.send(protocol.encode_reply(:refused(:bad_frame)))
-    reply = respond(header, connection.read_exact(header.payload_size()))
+    reply = respond(header, connection.read_exact(header.payload_size())) else return
     connection.send(protocol.encode_reply(reply))
   }
 }
@@ -31,7 +31,8 @@ pub fn handle_connection(edit connection: listener.Connection) {
 // The protocol has no message for the end of a connection.
 pub fn send_goodbye(_socket: net.Conn, _reason: listener.EndReason) {}
 
-fn respond(header: protocol.Header, payload: [u8]) -> Reply {
+// Returns none if the connection is to close with no reply, as it does at a power loss.
+fn respond(header: protocol.Header, payload: [u8]) -> Reply? {
   run(protocol.parse_request(header, payload)) catch e {
     match e {
       Refusal(refusal) => :refused(refusal)
@@ -43,14 +44,12 @@ fn respond(header: protocol.Header, payload: [u8]) -> Reply {
   }
 }
 
-fn run(request: Request) -> Reply {
+fn run(request: Request) -> Reply? {
   retract_uncollected_bundle()
   match request {
     :query(query) => database.state().answer(query)
-    :command(command) => database.change(rules.no_caller(), (state, tx) => {
-      state.apply(command, tx.now)
-      state.answer(command.follow_up())
-    })
+    :command(command) =>
+      database.change(rules.no_caller(), (state, tx) => state.run(command, tx.now))
   }
 }
 
