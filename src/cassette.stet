@@ -62,5 +62,14 @@ pub fn is_clear(cassettes: Cassettes, place: Place) -> Bool {
 }
 
 pub fn move_all(edit cassettes: Cassettes, from: Place, to: Place) {
+  require from != to
+  claim is_clear(cassettes, from)
+  claim value_in(cassettes, to) == value_in(old cassettes, to) + value_in(old cassettes, from)
+  claim every other: Place {
+    if other != from and other != to {
+      notes_in(cassettes, other) == notes_in(old cassettes, other)
+    }
+  }
+
   for edit each in cassettes { each.move(each.count_in(from), from, to) }
 }

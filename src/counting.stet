@@ -86,7 +86,7 @@ fn stacked_count(cassettes: Cassettes) -> Int { cassettes.sum(each => each.count
 
 // ## Terms for the claims
 
-spec fn can_pay(cassettes: Cassettes, amount: Amount) -> Bool {
+pub spec fn can_pay(cassettes: Cassettes, amount: Amount) -> Bool {
   is_payable(notes_in(cassettes, :cassette), amount, max_bundle_size)
 }
 

@@ -40,6 +40,6 @@ pub data Order {
 pub fn Order.move_bundle(edit self, edit cassettes: Cassettes, fate: Fate) {
   proved require @fate.can_become(fate)
 
-  move_all(edit cassettes, @fate.place, fate.place)
+  if fate.place != @fate.place { move_all(edit cassettes, @fate.place, fate.place) }
   @fate = fate
 }

@@ -5,6 +5,7 @@ import ./cassette { Cassettes }
 import ./machine { Machine }
 import ./money { Amount, NotesBySlot }
 import ./order { Order, OrderId }
+import ./promises
 import ./refusal { Refusal }
 import ./requests { Command, Query, Reply }
 import ./sensors
@@ -29,6 +30,11 @@ pub State is saved_state.Stored {
 
     orders_are_fixed = after.past_orders.all_old_rows(before.past_orders, _ => false)
     tx.guard_rule("a past order is never changed or forgotten", orders_are_fixed)
+
+    proved require promises.fates_only_advance(before, after)
+    proved require promises.pays_only_stacked_orders(before, after)
+    proved require promises.taken_means_paid(before, after)
+    proved require promises.refuses_only_the_unpayable(before, after)
   }
 }
 
@@ -43,6 +49,9 @@ pub fn State.run(edit self, command: Command, now: Moment) -> Reply? {
 }
 
 fn State.apply(edit self, command: Command, now: Moment) {
+  claim if succeeds { promises.pays_only_stacked_orders(old self, self) } by { cases command }
+  claim if succeeds { promises.taken_means_paid(old self, self) } by { cases command }
+
   match command {
     :load(notes) => @load(notes)
     :count(id, amount) => @count(id, amount)
@@ -79,7 +88,14 @@ fn State.count(edit self, id: OrderId, amount: Amount) {
 
 fn State.is_latest(self, id: OrderId) -> Bool { @machine.latest?.id == some(id) }
 
+// What `order` returns, for claims.
+pub spec fn State.recorded(self, id: OrderId) -> Order? {
+  if @machine.latest is some(latest) and latest.id == id { latest } else { @past_orders.row(id) }
+}
+
 pub fn State.order(self, id: OrderId) -> Order? {
+  claim result == @recorded(id)
+
   if @is_latest(id) { @machine.latest } else { @past_orders.get(id) }
 }
 

@@ -1,0 +1,57 @@
+// What every saved change is proved to do, whichever request made it. None of this is run.
+import ./cassette { value_in }
+import ./counting { can_pay }
+import ./order { Order, OrderId }
+import ./state { State }
+
+// An order is never forgotten. Only its fate changes, and that never goes back or leaves a final
+// one.
+pub spec fn fates_only_advance(before: State, after: State) -> Bool {
+  every id: OrderId {
+    if before.recorded(id) is some(was) {
+      after.recorded(id) is some(now)
+        and now == Order { ..was, fate: now.fate }
+        and (now.fate == was.fate
+          or was.fate is :stacked
+          or (was.fate is :presented and now.fate is not :stacked))
+    }
+  }
+}
+
+// Money only comes out as a stacked order becomes presented, and then it's that order's amount.
+// With fates_only_advance, that happens at most once for each order.
+pub spec fn pays_only_stacked_orders(before: State, after: State) -> Bool {
+  if before.machine.latest is some(order)
+      and order.fate is :stacked
+      and after.recorded(order.id)?.fate is some(:presented) {
+    value_let_out(after) == value_let_out(before) + order.amount
+  } else {
+    value_let_out(after) <= value_let_out(before)
+  }
+}
+
+// The customer gains an order's amount as it becomes taken, and gains nothing at any other time.
+pub spec fn taken_means_paid(before: State, after: State) -> Bool {
+  gain =
+    value_in(after.machine.cassettes, :customer) - value_in(before.machine.cassettes, :customer)
+  if after.machine.latest is some(order)
+      and order.fate is :taken
+      and before.recorded(order.id)?.fate is not some(:taken) {
+    gain == order.amount
+  } else {
+    gain == 0 or (gain < 0 and after.machine.cycle != before.machine.cycle)
+  }
+}
+
+// A new order is unpayable exactly when no permitted mix of the notes in the cassettes makes it.
+pub spec fn refuses_only_the_unpayable(before: State, after: State) -> Bool {
+  if after.machine.latest is some(order) and before.recorded(order.id) is none {
+    (order.fate is :unpayable) == not can_pay(before.machine.cassettes, order.amount)
+  } else {
+    true
+  }
+}
+
+spec fn value_let_out(state: State) -> Int {
+  value_in(state.machine.cassettes, :shutter) + value_in(state.machine.cassettes, :customer)
+}
