@@ -152,3 +152,10 @@ One u8, the reason. A refused request has no effect, except that `not_saved` may
 | 8 | too_many_faults | 255 faults are armed already. |
 | 9 | jammed | A jam has to be cleared before a LOAD or a new COUNT. |
 | 10 | no_power | The power has to be on for a LOAD or a new COUNT. |
+
+## An example
+With a hundred 50s and a hundred 20s loaded, order 7 asks for 120, and gets two 50s and a 20.
+
+    COUNT  BD 02 000C  0000000000000007 00000078
+    ORDER  BD A2 0029  0000000000000007 00000078 01 00000001
+                       00000032 0002  00000014 0001  00000000 0000  00000000 0000

@@ -440,6 +440,38 @@ test "a confirmed load survives the server's crash" {
   })
 }
 
+// This runs many times, with a crash, a power loss or a bad disk at each of the server's writes.
+test "whatever fails in the server, a withdrawal that's sent again is paid once" {
+  with_loaded_machine(() => {
+    _ = send(inject("double"))
+    steps = [count(1, 100), present(1), take_bundle(1)]
+    replies = simulate(() => steps.map(step => send(step)))
+
+    // What the host was told is never taken back.
+    fate = send(order(1), "after")
+    if replies[0].contains("stacked") { expect fate.starts_with("order 1 for 100") }
+    if replies[1].contains("presented") { expect not fate.contains("stacked") }
+    if replies[2].contains("taken") { expect fate.contains("taken") }
+
+    for step in steps { _ = send(step, "after") }
+    expect send(order(1), "after") == "order 1 for 100 taken 50x2"
+    expect send(counters(), "after")
+      == "cycle 1; 50x10: cassette 6 customer 2 reject_bin 2; 20x10: cassette 10"
+  })
+}
+
+test "old orders, armed faults and a stopped machine survive the server's crash" {
+  with_loaded_machine(() => {
+    _ = send(count(1, 50) + present(1) + take_bundle(1) + inject("jam") + count(2, 20))
+    _ = send(inject("double") + cut_power())
+    power_loss()
+    start([])
+    expect send(sensors(), "after") == "off jammed levels 1100 armed 1"
+    _ = send(restore_power() + clear_jam(), "after")
+    expect send(count(1, 50), "after") == "order 1 for 50 taken 50x1"
+  })
+}
+
 test "a command that can't be saved isn't confirmed" {
   with_server(() => {
     set_disk_fault(:full)
