@@ -345,6 +345,15 @@ test "an order that may have been paid as the power failed isn't paid again" {
   })
 }
 
+test "a power loss while canceling leaves the bundle inside" {
+  with_loaded_machine(() => {
+    _ = send(inject("power_loss", "retract") + count(1, 100))
+    expect send(retract(1), "dropped") == ""
+    expect send(order(1)) == "order 1 for 100 power_lost 50x2"
+    expect send(sensors()) == "off stacker levels 1100"
+  })
+}
+
 test "cutting the power ends a stacked order, and leaves a presented one uncertain" {
   with_loaded_machine(() => {
     _ = send(count(1, 50))

@@ -244,6 +244,7 @@ test "any steps agree with the model" (first: SmallLoad, steps: List<Step>) {
 data Withdrawal {
   amount: SmallAmount,
   faults: [(Fault, Motion, Skip); 2],
+  is_presented: Bool,
   ticks: Small?,
   interruption: Step,
   is_taken: Bool,
@@ -254,7 +255,9 @@ test "withdrawals with faults agree with the model" (first: SmallLoad, plans: [W
   for index, plan in plans {
     id = index + 1
     for (fault, motion, skip) in plan.faults { steps.push(:inject(fault, motion, skip)) }
-    steps.append([:count(id, plan.amount), :present(id, plan.ticks), :tick, plan.interruption])
+    steps.push(:count(id, plan.amount))
+    if plan.is_presented { steps.push(:present(id, plan.ticks)) }
+    steps.append([:tick, plan.interruption])
     steps.push(if plan.is_taken { :take_bundle(id) } else { :retract(id) })
     steps.append([:clear_jam, :restore_power])
   }
