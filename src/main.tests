@@ -469,6 +469,16 @@ test "whatever fails in the server, a withdrawal that's sent again is paid once"
   })
 }
 
+test "a repeat isn't answered until the order that it repeats is on disk" {
+  with_loaded_machine(() => {
+    set_disk_fault(:slow(5s))
+    expect send(count(1, 100)) == ""
+    expect send(count(1, 100), "impatient") == ""
+    wait(20s)
+    expect send([], "impatient") == "order 1 for 100 stacked 50x2"
+  })
+}
+
 test "old orders, armed faults and a stopped machine survive the server's crash" {
   with_loaded_machine(() => {
     _ = send(count(1, 50) + present(1) + take_bundle(1) + inject("jam") + count(2, 20))
