@@ -43,10 +43,13 @@ pub spec fn taken_means_paid(before: State, after: State) -> Bool {
   }
 }
 
-// A new order is unpayable exactly when no permitted mix of the notes in the cassettes makes it.
+// A new order is unpayable exactly when no permitted mix of the notes in the cassettes makes it. It
+// only runs out if none of the rest does, and without a fault it can't fail in any other way.
 pub spec fn refuses_only_the_unpayable(before: State, after: State) -> Bool {
   if after.machine.latest is some(order) and before.recorded(order.id) is none {
     (order.fate is :unpayable) == not can_pay(before.machine.cassettes, order.amount)
+      and (order.fate is not :ran_out or not can_pay(after.machine.cassettes, order.amount))
+      and (order.fate is :stacked | :unpayable or not before.machine.faults.armed.is_empty())
   } else {
     true
   }
