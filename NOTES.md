@@ -21,3 +21,16 @@ SPEC.md is a short brief. These are the readings that the program takes, for the
 5. An order's fate can be trusted. One that has ended never changes, and one that says the customer
    got nothing left no notes within the customer's reach.
 6. A scarce denomination is spared whenever a cheaper mix makes the amount.
+
+## Other rules
+PROTOCOL.md gives each request's rules. These are the ones that a caller is least likely to expect.
+
+- Motions take no time. Only a presented bundle's timeout does, and that follows the server's date and
+  time, so it runs on while the server is stopped.
+- A COUNT that's refused as busy, jammed or without power isn't recorded, so its id can be sent again.
+- A power loss that strikes a request closes its connection with no reply.
+- A bundle that's at the shutter, or on its way there or back, becomes uncertain if the machine stops.
+- Uncertain notes are never found again. They stay in their cycle's counters.
+- The customer takes a whole bundle or none of it, and the bins never fill.
+- A stacked bundle waits, and holds up other orders, until it's presented or retracted.
+- LOAD and INJECT have no id, so repeating one begins another cycle or arms another fault.
