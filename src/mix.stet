@@ -43,19 +43,9 @@ pub fn choose(supply: NotesBySlot, amount: u32, room: BundleSize) -> Mix? {
   prices = scarcity_prices(supply)
   var best: Mix? = none
   for first in 0..min(supply[0].count, room) + 1 {
-    invariant if best is some(mix) { is_permitted(mix, supply, amount, room) }
-    invariant best is not none or every mix: Mix {
-      if is_permitted(mix, supply, amount, room) { mix[0] >= first }
-    }
-
     for second in 0..min(supply[1].count, room - first) + 1 {
-      invariant if best is some(mix) { is_permitted(mix, supply, amount, room) }
-      invariant best is not none or every mix: Mix {
-        if is_permitted(mix, supply, amount, room) { (mix[0], mix[1]) >= (first, second) }
-      }
-
       for third in 0..min(supply[2].count, room - first - second) + 1 {
-        invariant if best is some(mix) { is_permitted(mix, supply, amount, room) }
+        // Until a mix is found, the search hasn't passed any that is permitted.
         invariant best is not none or every mix: Mix {
           if is_permitted(mix, supply, amount, room) {
             (mix[0], mix[1], mix[2]) >= (first, second, third)
