@@ -144,7 +144,7 @@ fn Model.step(edit self, step: Step) {
         @retract_presented(id, :uncollected)
       }
     }
-    :inject(fault, motion, skip) => if faults.can_strike(fault, motion) {
+    :inject(fault, motion, skip) => if faults.can_strike(fault, motion) and @armed.size < 255 {
       @armed.push(Armed { fault, motion, due_at: @motions.count(each => each == motion) + skip })
     }
     :disarm => @armed.clear()
@@ -238,6 +238,10 @@ fn expect_agreement(steps: [Step]) {
 
 test "any steps agree with the model" (first: SmallLoad, steps: List<Step>) {
   expect_agreement([Step.load(first)] + steps)
+}
+
+test "the model and the machine both refuse a 256th fault" {
+  expect_agreement(List.filled(256, Step.inject(:power_loss, :retract, 0)))
 }
 
 // Random steps seldom get far into one withdrawal, so this test lays out six.
