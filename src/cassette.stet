@@ -54,6 +54,9 @@ pub fn notes_in(cassettes: Cassettes, place: Place) -> NotesBySlot {
 }
 
 pub fn value_in(cassettes: Cassettes, place: Place) -> Int {
+  claim result >= 0
+  claim if is_clear(cassettes, place) { result == 0 }
+
   cassettes.sum(each => each.count_in(place) * each.denomination)
 }
 

@@ -56,6 +56,8 @@ pub fn Machine.load(edit self, notes: NotesBySlot) {
 
 // Begins a new order, which becomes the latest.
 pub fn Machine.count(edit self, id: OrderId, amount: Amount) {
+  claim value_in(@cassettes, :customer) == value_in(old @cassettes, :customer)
+
   @check_idle()
   fate = counting.stack(edit @cassettes, edit @faults, amount)
   @is_jammed = fate is :jammed

@@ -1,5 +1,5 @@
 // An order, and what became of it.
-import ./cassette { Cassettes, Place, move_all }
+import ./cassette { Cassettes, Place, move_all, value_in }
 import ./money { Amount, NotesBySlot }
 
 // The caller chooses it, and it's remembered forever.
@@ -39,6 +39,9 @@ pub data Order {
 // Gives an open order its next fate, and moves its notes to match.
 pub fn Order.move_bundle(edit self, edit cassettes: Cassettes, fate: Fate) {
   proved require @fate.can_become(fate)
+  claim value_in(cassettes, :customer)
+    == value_in(old cassettes, :customer)
+      + if fate is :taken { value_in(old cassettes, :shutter) } else { 0 }
 
   if fate.place != @fate.place { move_all(edit cassettes, @fate.place, fate.place) }
   @fate = fate
