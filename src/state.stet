@@ -49,8 +49,8 @@ pub fn State.run(edit self, command: Command, now: Moment) -> Reply? {
 }
 
 fn State.apply(edit self, command: Command, now: Moment) {
-  claim if succeeds { promises.pays_only_stacked_orders(old self, self) } by { cases command }
-  claim if succeeds { promises.taken_means_paid(old self, self) } by { cases command }
+  claim if succeeds { promises.pays_only_stacked_orders(old self, self) }
+  claim if succeeds { promises.taken_means_paid(old self, self) }
 
   match command {
     :load(notes) => @load(notes)
