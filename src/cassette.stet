@@ -1,7 +1,6 @@
 // Accounts for the notes that were loaded in one cassette. Other modules can't write the counts.
-import arrays
 import server/store
-import ./money { Denomination, NoteCount, Notes, NotesBySlot, slot_count }
+import ./money { Denomination, NoteCount, Notes, NotesBySlot, by_slot, slot_count }
 
 // The counts are saved and sent in this order.
 pub type Place =
@@ -47,9 +46,9 @@ pub fn Cassette.move(edit self, count: NoteCount, from: Place, to: Place) {
 pub type Cassettes = [Cassette; slot_count]
 
 pub fn notes_in(cassettes: Cassettes, place: Place) -> NotesBySlot {
-  arrays.map(cassettes, each => Notes {
-    denomination: each.denomination,
-    count: each.count_in(place),
+  by_slot(slot => Notes {
+    denomination: cassettes[slot].denomination,
+    count: cassettes[slot].count_in(place),
   })
 }
 

@@ -1,10 +1,9 @@
 // The mechanism. Nothing here waits or uses a port, so each motion happens in one step.
-import arrays
 import server/store
 import ./cassette { Cassette, Cassettes, is_clear, move_all, notes_in, value_in }
 import ./counting
 import ./faults { Faults, Injection, Motion }
-import ./money { Amount, Notes, NotesBySlot, slot_count }
+import ./money { Amount, Notes, NotesBySlot, by_slot, slot_count }
 import ./order { Fate, Order, OrderId }
 import ./refusal { Refusal }
 
@@ -51,7 +50,7 @@ fn Machine.check_idle(self) {
 pub fn Machine.load(edit self, notes: NotesBySlot) {
   @check_idle()
   @cycle += 1
-  @cassettes = arrays.map(notes, each => Cassette(each))
+  @cassettes = by_slot(slot => Cassette(notes[slot]))
 }
 
 // Begins a new order, which becomes the latest.

@@ -6,6 +6,10 @@ pub const slot_count = 4
 // A cassette's position in the machine.
 pub type Slot = Int where 0 <= it < slot_count
 
+pub fn by_slot<T>(item_for: fn(Slot) -> T) -> [T; slot_count] {
+  [item_for(0), item_for(1), item_for(2), item_for(3)]
+}
+
 pub type NoteCount = Int where 0 <= it <= 0xFFFF
 pub type Denomination = Int where 0 <= it <= 0xFFFF_FFFF  // Only an empty slot has 0.
 

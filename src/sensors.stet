@@ -1,9 +1,8 @@
 // What the machine's sensors show.
-import arrays
 import ./cassette { Cassette, is_clear }
 import ./machine { Machine }
 import ./mix { max_bundle_size }
-import ./money { slot_count }
+import ./money { by_slot, slot_count }
 import ./order { OrderId }
 
 pub table Level | code: u8 {
@@ -28,7 +27,7 @@ pub fn read(machine: Machine) -> Sensors {
     is_jammed: machine.is_jammed,
     has_notes_in_stacker: not is_clear(machine.cassettes, :stacker),
     has_notes_at_shutter: not is_clear(machine.cassettes, :shutter),
-    levels: arrays.map(machine.cassettes, level_of),
+    levels: by_slot(slot => level_of(machine.cassettes[slot])),
     open_order: machine.open_order()?.id,
     armed_faults: u8(machine.faults.armed.size),
   }

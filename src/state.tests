@@ -1,9 +1,8 @@
 // Compares the State with a plain model, which is written from PROTOCOL.md and follows each note.
-import arrays
 import ./cassette { Place }
 import ./faults { Fault, Injection, Motion }
 import ./mix
-import ./money { Notes }
+import ./money { Notes, by_slot }
 import ./order { Fate }
 
 // ## The model
@@ -191,7 +190,7 @@ type Step =
 fn command_for(step: Step) -> Command? {
   match step {
     :load(cassettes) =>
-      :load(arrays.map(cassettes, ((denomination, count)) => Notes { denomination, count }))
+      :load(by_slot(slot => Notes { denomination: cassettes[slot].0, count: cassettes[slot].1 }))
     :count(id, amount) => :count(u64(id), amount)
     :present(id, ticks) => :present(u64(id), ticks.map(count => 1s * count))
     :take_bundle(id) => :take_bundle(u64(id))
