@@ -51,7 +51,7 @@ pub fn stack(edit cassettes: Cassettes, edit faults: Faults, amount: Amount) -> 
     // A pick can only spoil the plan by leaving its own cassette short, and that takes a fault.
     is_short = cassette.count_in(:cassette) < plan[slot]
     prove is_short or completes(plan, cassettes, amount) by { cases slot }
-    prove if is_short { fault is not none } by { cases slot }
+    prove if is_short { fault is not none }
     if is_short { plan = replan(edit cassettes, amount) else return :ran_out }
   }
 
