@@ -1,7 +1,7 @@
 // These tests run the real main on a simulated network, disk and clock.
 import tasks
 import server/scenarios {
-  checkpoint, power_loss, send_sigterm, set_disk_fault, start, wait, write_bytes,
+  checkpoint, move_clock, power_loss, send_sigterm, set_disk_fault, start, wait, write_bytes,
 }
 import ./client {
   clear_jam, count, counters, cut_power, disarm, from_hex, inject, load, order, present,
@@ -180,6 +180,16 @@ test "an uncollected bundle doesn't hold up the next order" {
   })
 }
 
+test "a refused command doesn't undo the retraction that came before it" {
+  with_loaded_machine(() => {
+    _ = send(count(1, 50) + present(1, 1000))
+    wait(1s)
+    expect send(count(1, 20)) == "refused: conflict"
+    move_clock(-1h)
+    expect send(order(1)) == "order 1 for 50 uncollected 50x1"
+  })
+}
+
 test "a bundle with no timeout waits, whatever the one before it had" {
   with_loaded_machine(() => {
     _ = send(count(1, 50) + present(1, 5000) + take_bundle(1) + count(2, 20))
@@ -188,6 +198,20 @@ test "a bundle with no timeout waits, whatever the one before it had" {
     wait(10s)
     expect send(order(2)) == "order 2 for 20 presented 20x1"
     expect send(order(1)) == "order 1 for 50 taken 50x1"
+  })
+}
+
+test "a deadline holds while the PRESENT that set it is still being saved" {
+  with_loaded_machine(() => {
+    _ = send(count(1, 50))
+    set_disk_fault(:slow(5s))
+    expect send(present(1, 1000)) == ""
+    wait(2s)
+    expect send(take_bundle(1), "customer") == ""
+    wait(60s)
+    expect send([], "customer") == "order 1 for 50 uncollected 50x1"
+    expect send(counters(), "operator")
+      == "cycle 1; 50x10: cassette 9 retract_bin 1; 20x10: cassette 10"
   })
 }
 

@@ -4,10 +4,11 @@ import error
 import net
 import server/listener
 import server/rules
+import server/saved_state
 import ./protocol
 import ./refusal { Refusal }
-import ./requests { Reply, Request }
-import ./state { database }
+import ./requests { Command, Reply, Request }
+import ./state { State, database }
 
 pub const options: listener.Options = listener.Options {
   idle_timeout: 1h,  // A developer may be stopped at a breakpoint.
@@ -44,20 +45,38 @@ fn respond(header: protocol.Header, payload: [u8]) -> Reply? {
   }
 }
 
+// Only a request can see the machine, so retracting an overdue bundle before each one has the
+// effect of a timer.
 fn run(request: Request) -> Reply? {
-  retract_uncollected_bundle()
   match request {
-    :query(query) => database.state().answer(query)
-    :command(command) =>
-      database.change(rules.no_caller(), (state, tx) => state.run(command, tx.now))
+    :query(query) => {
+      if database.state().machine.is_overdue(Clock.now()) {
+        database.change(rules.no_caller(), (state, tx) => retract_uncollected(edit state, edit tx))
+      }
+
+      database.state().answer(query)
+    }
+    :command(command) => run_command(command)
   }
 }
 
-// Only a request can see the machine, so doing this before each one has the effect of a timer.
-fn retract_uncollected_bundle() {
-  if not database.state().machine.is_overdue(Clock.now()) { return }
-  database.change(rules.no_caller(), (state, tx) => {
-    tx.allow_when_full()  // Queries have to wait for this change too.
-    state.retract_if_overdue(tx.now)
-  })
+type Turn = ran(Reply?) | retracted_first
+
+// The deadline is tested inside the change, since the PRESENT that set it may not be on disk yet. A
+// retraction is a change of its own, so that a refusal of the command can't undo it.
+fn run_command(command: Command) -> Reply? {
+  loop {
+    turn = database.change(rules.no_caller(), (state, tx) => {
+      if not state.machine.is_overdue(tx.now) { return Turn.ran(state.run(command, tx.now)) }
+      retract_uncollected(edit state, edit tx)
+      :retracted_first
+    })
+
+    if turn is :ran(reply) { return reply }
+  }
+}
+
+fn retract_uncollected(edit state: State, edit tx: saved_state.Tx) {
+  tx.allow_when_full()  // Queries have to wait for this change too.
+  state.retract_if_overdue(tx.now)
 }
