@@ -2,6 +2,7 @@
 import codec
 import cursor { Cursor }
 import server/scenarios { write_bytes }
+import ./requests { Request }
 
 pub fn from_hex(text: Str) -> List<u8> {
   codec.from_hex(text.replace(" ", "")) else panic("not hex")
@@ -62,6 +63,24 @@ pub fn order(id: u64) -> List<u8> { frame(0x22, id.be_bytes()) }
 
 pub fn counters(cycle: u32 = 0) -> List<u8> { frame(0x21, cycle.be_bytes()) }
 
+pub fn frame_for(request: Request) -> List<u8> {
+  match request {
+    :command(:load(slots)) => load(slots.map(each => (u32(each.denomination), u16(each.count))))
+    :command(:count(id, amount)) => count(id, u32(amount))
+    :command(:present(id, timeout)) => present(id, u32((timeout else 0s).ms()))
+    :command(:retract(id)) => retract(id)
+    :command(:clear_jam) => clear_jam()
+    :command(:take_bundle(id)) => take_bundle(id)
+    :command(:inject(armed)) => inject(armed.fault.name, armed.motion.name, armed.skip)
+    :command(:disarm) => disarm()
+    :command(:cut_power) => cut_power()
+    :command(:restore_power) => restore_power()
+    :query(:sensors) => sensors()
+    :query(:order(id)) => order(id)
+    :query(:counters(cycle)) => counters(cycle else 0)
+  }
+}
+
 // ## Replies
 
 // Sends on the named connection, which stays open, and returns the replies as lines of text.
@@ -69,7 +88,7 @@ pub fn send(request: [u8], connection: Str = "host") -> Text {
   describe(write_bytes(connection, request, 1s).bytes()) catch _ { "cut short" }
 }
 
-fn describe(replies: [u8]) -> Text {
+pub fn describe(replies: [u8]) -> Text {
   var lines = List<Text>(), frames = cursor.new(replies)
   while not frames.is_at_end() {
     if frames.u8() != 0xBD { panic("a reply has no marker") }

@@ -1,0 +1,272 @@
+// A plain model of the dispenser, which is written from PROTOCOL.md and follows each note. It
+// replies in the words that the client uses for the server's replies.
+import ./cassette { Place }
+import ./faults { Fault, Motion }
+import ./mix
+import ./money { Notes, NotesBySlot }
+import ./order { Fate, OrderId }
+import ./requests { Command, Query, Request }
+
+data Note { slot: Int, value: Int, place: Place }
+data Order { amount: Int, fate: Fate, cycle: Int, bundle: List<Note> }
+data Armed { fault: Fault, motion: Motion, due_at: Int }
+
+pub type Model {
+  notes: List<Note> = [],
+  earlier_cycles: List<List<Note>> = [],
+  orders: Map<OrderId, Order> = Map(),
+  armed: List<Armed> = [],
+  motions: List<Motion> = [],  // All that have been made.
+  is_jammed: Bool = false,
+  is_off: Bool = false,
+  time_left: Duration? = none,
+}
+
+pub fn Model.new() -> Model { Model {} }
+
+// The reply is empty if a power loss strikes the request.
+pub fn Model.respond(edit self, request: Request) -> Text {
+  match request {
+    :query(query) => @answer(query)
+    :command(command) => {
+      if @refusal(command) is some(reason) { return "refused: {reason}" }
+      was_off = @is_off
+      @obey(command)
+      if @is_idle() { @sweep(:stacker, :reject_bin) }
+      if @is_off and not was_off and command is not :cut_power { return "" }
+      match command {
+        :load(_) => @answer(:counters(none))
+        :count(id, _) | :present(id, _) | :take_bundle(id) | :retract(id) => @answer(:order(id))
+        else => @answer(:sensors)
+      }
+    }
+  }
+}
+
+pub fn Model.wait(edit self, time: Duration) {
+  left = @time_left else return
+  @time_left = left - time
+  if left <= time and @open_id() is some(id) and @fate_of(id) is some(:presented) {
+    @retract_presented(id, :uncollected)
+  }
+}
+
+// The sensors, every cycle and the next one, and the orders that the tests use.
+pub fn Model.all_queries(self) -> List<Query> {
+  var queries: List<Query> = [:sensors, :counters(none)]
+  for cycle in 1..=@earlier_cycles.size + 1 { queries.push(:counters(u32(cycle))) }
+  for id in 1..=6 { queries.push(:order(u64(id))) }
+  queries
+}
+
+// ## The mechanism
+
+pub fn Model.count_in(self, slot: Int, place: Place) -> Int {
+  @notes.count(note => note.slot == slot and note.place == place)
+}
+
+fn Model.move_one(edit self, slot: Int, to: Place) {
+  at = @notes.find_where(note => note.slot == slot and note.place is :cassette) else panic("empty")
+  @notes[at].place = to
+}
+
+fn Model.sweep(edit self, from: Place, to: Place) {
+  for edit note in @notes {
+    if note.place == from { note.place = to }
+  }
+}
+
+fn Model.make(edit self, motion: Motion) -> Fault? {
+  made = @motions.count(each => each == motion)
+  @motions.push(motion)
+  at = try @armed.find_where(each => each.motion == motion and each.due_at <= made)
+  fault = @armed.remove(at).fault
+  if fault is :jam { @is_jammed = true }
+  if fault is :power_loss { @is_off = true }
+  fault
+}
+
+// The slots to pick from, in order, so that the stacker has the amount. The choice of a mix has its
+// own model in mix.tests, so this one borrows it.
+fn Model.plan(self, amount: Int) -> List<Int>? {
+  var supply: NotesBySlot = [Notes {}; 4]
+  for note in @notes.filter(note => note.place is :cassette) {
+    supply[note.slot] = Notes { denomination: note.value, count: supply[note.slot].count + 1 }
+  }
+
+  stacked = @notes.filter(note => note.place is :stacker)
+  rest = amount - stacked.sum(note => note.value)
+  counts = try mix.choose(supply, u32(rest), 50 - stacked.size)
+  [0, 1, 2, 3].flat_map(slot => List.filled(counts[slot], slot))
+}
+
+fn Model.stack(edit self, amount: Int) -> Fate {
+  var picks = @plan(amount) else return :unpayable
+  while picks.first() is some(slot) {
+    fault = @make(:pick)
+    if @is_jammed or @is_off {
+      @move_one(slot, :uncertain)
+      return if @is_jammed { :jammed } else { :power_lost }
+    }
+
+    if fault is some(:runs_dry) {
+      while @count_in(slot, :cassette) > 0 { @move_one(slot, :uncertain) }
+    } else if fault is some(:double) and @count_in(slot, :cassette) > 1 {
+      for _ in 0..2 { @move_one(slot, :reject_bin) }
+    } else {
+      @move_one(slot, :stacker)
+      _ = picks.remove(0)
+    }
+
+    if picks.count(each => each == slot) > @count_in(slot, :cassette) {
+      if @plan(amount) is none { @sweep(:stacker, :reject_bin) }
+      picks = @plan(amount) else return :ran_out
+    }
+  }
+
+  :stacked
+}
+
+fn Model.fate_of(self, id: OrderId) -> Fate? { @orders.get(id)?.fate }
+
+fn Model.end(edit self, id: OrderId, fate: Fate) {
+  edit known = @orders.get(id) else panic("no such order")
+  known.fate = fate
+}
+
+fn Model.open_id(self) -> OrderId? {
+  @orders.keys().first_where(id => @fate_of(id) is some(:stacked | :presented))
+}
+
+fn Model.is_idle(self) -> Bool { not @is_jammed and not @is_off and @open_id() is none }
+
+fn Model.lose_bundle(edit self, id: OrderId) {
+  for place in [Place.stacker, Place.shutter] { @sweep(place, :uncertain) }
+  @end(id, :uncertain)
+}
+
+fn Model.retract_presented(edit self, id: OrderId, fate: Fate) {
+  if @make(:retract) is not none { return @lose_bundle(id) }
+  @sweep(:shutter, :retract_bin)
+  @end(id, fate)
+}
+
+fn Model.refusal(self, command: Command) -> Text? {
+  match command {
+    :count(id, amount) if @orders.get(id) is some(known) => if known.amount == amount {
+      none
+    } else {
+      "conflict"
+    }
+    :load(_) | :count(_, _) if @is_off => "no_power"
+    :load(_) | :count(_, _) if @is_jammed => "jammed"
+    :load(_) | :count(_, _) if @open_id() is not none => "busy"
+    :inject(_) if @armed.size == 255 => "too_many_faults"
+    else => none
+  }
+}
+
+fn Model.obey(edit self, command: Command) {
+  match command {
+    :load(cassettes) => @earlier_cycles.push(replace(edit @notes, notes_of(cassettes)))
+    :count(id, amount) => if not @orders.has(id) {
+      fate = @stack(amount)
+      bundle = @notes.filter(note => note.place is :stacker)
+      @orders[id] = Order { amount, fate, cycle: @earlier_cycles.size, bundle }
+    }
+    :present(id, timeout) => if @fate_of(id) is some(:stacked) {
+      if @make(:present) is not none { return @lose_bundle(id) }
+      @sweep(:stacker, :shutter)
+      @end(id, :presented)
+      @time_left = timeout
+    }
+    :take_bundle(id) => if @fate_of(id) is some(:presented) {
+      @sweep(:shutter, :customer)
+      @end(id, :taken)
+    }
+    :retract(id) => match @fate_of(id) {
+      some(:presented) => @retract_presented(id, :retracted)
+      some(:stacked) => @end(id, match @make(:retract) {
+        none => :canceled
+        some(:jam) => :jammed
+        some(_) => :power_lost
+      })
+      else => {}
+    }
+    :inject(injection) => {
+      due_at = @motions.count(each => each == injection.motion) + injection.skip
+      @armed.push(Armed { fault: injection.fault, motion: injection.motion, due_at })
+    }
+    :disarm => @armed.clear()
+    :cut_power => {
+      @is_off = true
+      id = @open_id() else return
+      if @fate_of(id) is some(:stacked) { @end(id, :power_lost) } else { @lose_bundle(id) }
+    }
+    :restore_power => @is_off = false
+    :clear_jam => @is_jammed = false
+  }
+}
+
+fn notes_of(cassettes: NotesBySlot) -> List<Note> {
+  [0, 1, 2, 3].flat_map(slot => {
+    note = Note { slot, value: cassettes[slot].denomination, place: :cassette }
+    List.filled(cassettes[slot].count, note)
+  })
+}
+
+// ## Queries
+
+fn Model.answer(self, query: Query) -> Text {
+  match query {
+    :sensors => @describe_sensors()
+    :order(id) => describe_order(id, @orders.get(id) else return "refused: unknown_order")
+    :counters(asked) => {
+      cycles = @earlier_cycles + [@notes]
+      cycle = asked else u32(cycles.size - 1)
+      describe_counters(cycle, cycles.get(cycle) else return "refused: unknown_cycle")
+    }
+  }
+}
+
+fn Model.describe_sensors(self) -> Text {
+  var text = ""
+  if @is_off { text.add("off ") }
+  if @is_jammed { text.add("jammed ") }
+  if @notes.any(note => note.place is :stacker) { text.add("stacker ") }
+  if @notes.any(note => note.place is :shutter) { text.add("shutter ") }
+  text.add("levels ")
+  for slot in 0..4 {
+    text.add(match @count_in(slot, :cassette) {
+      0 => "0"
+      1..=49 => "1"
+      else => "2"
+    })
+  }
+
+  if @open_id() is some(id) { text.add(" order {id}") }
+  if not @armed.is_empty() { text.add(" armed {@armed.size}") }
+  text
+}
+
+fn describe_order(id: OrderId, order: Order) -> Text {
+  var text = "order {id} for {order.amount} {order.fate.name}"
+  for notes in order.bundle.chunks_by(note => note.slot) {
+    text.add(" {notes[0].value}x{notes.size}")
+  }
+
+  if order.cycle == 1 { text } else { "{text} in cycle {order.cycle}" }
+}
+
+fn describe_counters(cycle: Int, loaded: [Note]) -> Text {
+  var text = "cycle {cycle}"
+  for notes in loaded.chunks_by(note => note.slot) {
+    text.add("; {notes[0].value}x{notes.size}:")
+    for place in Place.all {
+      count = notes.count(note => note.place == place)
+      if count > 0 { text.add(" {place.name} {count}") }
+    }
+  }
+
+  text
+}
