@@ -1,3 +1,4 @@
+import random
 import ./money { Denomination, NoteCount, Notes }
 
 fn supply_of(cassettes: [(Denomination, NoteCount)]) -> NotesBySlot {
@@ -89,4 +90,60 @@ test "it takes the smallest share of any mix" (
       .min_by(mix => (share_taken(mix, supply), mix.sum(), -mix[0], -mix[1], -mix[2]))
     expect choose(supply, u32(amount), room).map(mix => mix.map(count => Int(count))) == best
   }
+}
+
+// ## At full size
+
+// The product of the stocks of the different denominations, which each of them divides.
+fn common_multiple(stocks: Map<Int, Int>) -> i128 {
+  var product: i128 = 1
+  for _, left in stocks { product *= left }
+  product
+}
+
+// Tries every count from every slot. A float can't tell large stocks' shares apart, so this one
+// adds up exact fractions.
+fn best_by_trial(supply: NotesBySlot, amount: Int) -> List<Int>? {
+  var stocks = Map<Int, Int>()
+  for notes in supply {
+    if notes.count > 0 { stocks.get_or_insert(notes.denomination, 0) += notes.count }
+  }
+
+  whole = common_multiple(stocks)
+  mixes_for(supply, amount, 50).min_by(mix => {
+    var share: i128 = 0
+    for slot, count in mix {
+      if count > 0 { share += whole / stocks[supply[slot].denomination] * count }
+    }
+
+    (share, mix.sum(), -mix[0], -mix[1], -mix[2])
+  })
+}
+
+fn mixes_for(supply: [Notes], amount: Int, room: Int) -> List<List<Int>> {
+  last = supply.last() else return if amount == 0 { [[]] } else { [] }
+  var found = List<List<Int>>()
+  for count in 0..=min(last.count, room) {
+    rest = amount - count * last.denomination
+    if rest < 0 { break }
+    for start in mixes_for(supply[..supply.size - 1], rest, room - count) {
+      found.push(start + [count])
+    }
+  }
+
+  found
+}
+
+// Stocks are scarce, near a bundle's size, or so large and close that their prices nearly tie.
+test "it takes the smallest share with full cassettes and bundles" (seed: u64) {
+  var rng = random.new(seed), supply: NotesBySlot = [Notes {}; slot_count], amount = 0
+  unit = [1, 10, 10_000_000][rng.below(3)]
+  for edit notes in supply {
+    count = [0, 45, 1000, 0xFFFF - 9][rng.below(4)] + rng.below(10)
+    notes = Notes { denomination: unit * (1 + rng.below(5)), count }
+    amount += notes.denomination * rng.below(21)
+  }
+
+  chosen = choose(supply, u32(amount), 50).map(mix => mix.map(count => Int(count)))
+  expect chosen == best_by_trial(supply, amount)
 }

@@ -20,6 +20,9 @@ pub type Model {
   is_jammed: Bool = false,
   is_off: Bool = false,
   time_left: Duration? = none,
+
+  // How often the 50-note limit changed a plan while notes were in the stacker.
+  pub readonly cramped_replans: Int = 0,
 }
 
 pub fn Model.new() -> Model { Model {} }
@@ -88,7 +91,7 @@ fn Model.make(edit self, motion: Motion) -> Fault? {
 
 // The slots to pick from, in order, so that the stacker has the amount. The choice of a mix has its
 // own model in mix.tests, so this one borrows it.
-fn Model.plan(self, amount: Int) -> List<Int>? {
+fn Model.plan(edit self, amount: Int) -> List<Int>? {
   var supply: NotesBySlot = [Notes {}; 4]
   for note in @notes.filter(note => note.place is :cassette) {
     supply[note.slot] = Notes { denomination: note.value, count: supply[note.slot].count + 1 }
@@ -96,7 +99,12 @@ fn Model.plan(self, amount: Int) -> List<Int>? {
 
   stacked = @notes.filter(note => note.place is :stacker)
   rest = amount - stacked.sum(note => note.value)
-  counts = try mix.choose(supply, u32(rest), 50 - stacked.size)
+  choice = mix.choose(supply, u32(rest), 50 - stacked.size)
+  if not stacked.is_empty() and choice != mix.choose(supply, u32(rest), 50) {
+    @cramped_replans += 1
+  }
+
+  counts = try choice
   [0, 1, 2, 3].flat_map(slot => List.filled(counts[slot], slot))
 }
 

@@ -1,4 +1,5 @@
 // Compares the State with the model, on generated runs.
+import random
 import ./cassette { Place }
 import ./client
 import ./faults { Fault, Injection, Motion }
@@ -124,4 +125,46 @@ test "withdrawals with faults agree with the model" (first: SmallLoad, plans: [W
   }
 
   expect_agreement(steps)
+}
+
+// ## Full bundles
+
+// Loads up to 120 notes a cassette, and withdraws bundles of nearly 50 while cassettes fail partway
+// through them. Returns how often the limit on a bundle changed a new plan.
+fn withdraw_full_bundles(seed: u64) -> Int {
+  var rng = random.new(seed), pair = Pair {}
+  var notes = [Notes {}; 4]
+  for edit each in notes {
+    each = Notes { denomination: 1 + rng.below(6), count: rng.below(121) }
+  }
+
+  pair.run(:load(notes))
+
+  for id in 1..=3 {
+    for fault in [Fault.double, :runs_dry] {
+      pair.run(:inject(Injection { fault, motion: :pick, skip: u16(rng.below(45)) }))
+    }
+
+    amount = (40 + rng.below(11)) * notes[rng.below(4)].denomination + rng.below(3)
+    for command in [
+      Command.count(u64(id), amount),
+      :present(u64(id), none),
+      :take_bundle(u64(id)),
+    ] {
+      pair.run(command)
+    }
+  }
+
+  pair.model.cramped_replans
+}
+
+test "full bundles with faults agree with the model" (seed: u64) { _ = withdraw_full_bundles(seed) }
+
+test "those runs often meet the 50-note limit while replanning" {
+  var cramped_runs = 0
+  for seed in 0..40 {
+    if withdraw_full_bundles(u64(seed)) > 0 { cramped_runs += 1 }
+  }
+
+  expect cramped_runs >= 10
 }
