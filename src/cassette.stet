@@ -65,6 +65,7 @@ pub fn is_clear(cassettes: Cassettes, place: Place) -> Bool {
 
 pub fn move_all(edit cassettes: Cassettes, from: Place, to: Place) {
   require from != to
+  claim all_moved(old cassettes, cassettes, from, to)
   claim is_clear(cassettes, from)
   claim value_in(cassettes, to) == value_in(old cassettes, to) + value_in(old cassettes, from)
   claim every other: Place {
@@ -74,4 +75,35 @@ pub fn move_all(edit cassettes: Cassettes, from: Place, to: Place) {
   }
 
   for edit each in cassettes { each.move(each.count_in(from), from, to) }
+}
+
+// ## Terms for the claims
+
+// They're the same cassettes. No note has gone back into one, or come back from the customer, from
+// a bin or from being uncertain.
+pub spec fn only_move_onward(before: Cassettes, after: Cassettes) -> Bool {
+  every slot in 0..slot_count {
+    (was, now) = (before[slot], after[slot])
+    now.denomination == was.denomination
+      and now.loaded == was.loaded
+      and now.count_in(:cassette) <= was.count_in(:cassette)
+      and now.count_in(:customer) >= was.count_in(:customer)
+      and now.count_in(:reject_bin) >= was.count_in(:reject_bin)
+      and now.count_in(:retract_bin) >= was.count_in(:retract_bin)
+      and now.count_in(:uncertain) >= was.count_in(:uncertain)
+  }
+}
+
+// All the notes that were in one place are in another, and nothing else has changed.
+pub spec fn all_moved(before: Cassettes, after: Cassettes, from: Place, to: Place) -> Bool {
+  every slot in 0..slot_count {
+    (was, now) = (before[slot], after[slot])
+    now.denomination == was.denomination
+      and now.loaded == was.loaded
+      and now.count_in(from) == 0
+      and now.count_in(to) == was.count_in(to) + was.count_in(from)
+      and every other: Place {
+        other == from or other == to or now.count_in(other) == was.count_in(other)
+      }
+  }
 }

@@ -1,5 +1,5 @@
 // Picks an order's notes from the cassettes into the stacker, one at a time and in slot order.
-import ./cassette { Cassettes, is_clear, move_all, notes_in, value_in }
+import ./cassette { Cassettes, is_clear, move_all, notes_in, only_move_onward, value_in }
 import ./faults { Faults }
 import ./mix { BundleSize, Mix, is_payable, is_permitted, max_bundle_size }
 import ./money { Amount }
@@ -101,4 +101,6 @@ spec fn completes(plan: Mix, cassettes: Cassettes, amount: Amount) -> Bool {
 spec fn keeps_notes_inside(before: Cassettes, after: Cassettes) -> Bool {
   notes_in(after, :shutter) == notes_in(before, :shutter)
     and notes_in(after, :customer) == notes_in(before, :customer)
+    and notes_in(after, :retract_bin) == notes_in(before, :retract_bin)
+    and only_move_onward(before, after)
 }

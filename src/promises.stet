@@ -1,5 +1,5 @@
 // What every saved change is proved to do, whichever request made it. None of this is run.
-import ./cassette { value_in }
+import ./cassette { is_clear, only_move_onward, value_in }
 import ./counting { can_pay }
 import ./order { Order, OrderId }
 import ./state { State }
@@ -52,6 +52,30 @@ pub spec fn refuses_only_the_unpayable(before: State, after: State) -> Bool {
       and (order.fate is :stacked | :unpayable or not before.machine.faults.armed.is_empty())
   } else {
     true
+  }
+}
+
+// Within a cycle, notes only move onward. The next one begins with every note in its cassette, and
+// with no bundle left behind. The cycle that it closes keeps the counters that it ended with.
+pub spec fn notes_stay_on_the_books(before: State, after: State) -> Bool {
+  (was, now) = (before.machine, after.machine)
+  if now.cycle == was.cycle {
+    only_move_onward(was.cassettes, now.cassettes)
+  } else {
+    now.cycle == was.cycle + 1
+      and is_clear(was.cassettes, :stacker)
+      and is_clear(was.cassettes, :shutter)
+      and after.counters_of(was.cycle) == was.cassettes
+      and now.cassettes.all(each => each.count_in(:cassette) == each.loaded)
+  }
+}
+
+// Only the current cycle's counters change, and none appear for a cycle that hasn't begun.
+pub spec fn closed_cycles_never_change(before: State, after: State) -> Bool {
+  every cycle: u32 {
+    cycle == before.machine.cycle
+      or cycle == after.machine.cycle
+      or after.counters_of(cycle) == before.counters_of(cycle)
   }
 }
 

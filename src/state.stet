@@ -35,6 +35,8 @@ pub State is saved_state.Stored {
     proved require promises.pays_only_stacked_orders(before, after)
     proved require promises.taken_means_paid(before, after)
     proved require promises.refuses_only_the_unpayable(before, after)
+    proved require promises.notes_stay_on_the_books(before, after)
+    proved require promises.closed_cycles_never_change(before, after)
   }
 }
 
@@ -93,6 +95,11 @@ pub spec fn State.recorded(self, id: OrderId) -> Order? {
   if @machine.latest is some(latest) and latest.id == id { latest } else { @past_orders.row(id) }
 }
 
+// What GET_COUNTERS returns, for claims.
+pub spec fn State.counters_of(self, cycle: u32) -> Cassettes? {
+  if cycle == @machine.cycle { @machine.cassettes } else { @closed_cycles.row(cycle)?.cassettes }
+}
+
 pub fn State.order(self, id: OrderId) -> Order? {
   claim result == @recorded(id)
 
@@ -108,6 +115,13 @@ pub fn State.answer(self, query: Query) -> Reply {
 }
 
 fn State.counters(self, cycle: u32) -> Reply {
+  claim result
+    == if @counters_of(cycle) is some(cassettes) {
+      Reply.counters(cycle, cassettes)
+    } else {
+      Reply.refused(:unknown_cycle)
+    }
+
   if cycle == @machine.cycle { return :counters(cycle, @machine.cassettes) }
   closed = @closed_cycles.get(cycle) else return :refused(Refusal.unknown_cycle)
   :counters(cycle, closed.cassettes)
