@@ -1,8 +1,8 @@
 // Picks an order's notes from the cassettes into the stacker, one at a time and in slot order.
 import ./cassette { Cassettes, is_clear, move_all, notes_in, only_move_onward, value_in }
 import ./faults { Faults }
-import ./mix { BundleSize, Mix, is_payable, is_permitted, max_bundle_size }
-import ./money { Amount }
+import ./mix { BundleSize, Mix, is_best, is_payable, is_permitted, max_bundle_size }
+import ./money { Amount, slot_count }
 import ./order { Fate }
 
 // Returns the order's fate.
@@ -10,6 +10,7 @@ pub fn stack(edit cassettes: Cassettes, edit faults: Faults, amount: Amount) -> 
   require is_clear(cassettes, :stacker)
   claim result is :stacked | :unpayable | :ran_out | :jammed | :power_lost
   claim keeps_notes_inside(old cassettes, cassettes)
+  claim only_move_onward(old cassettes, cassettes)
 
   // **Exact bundles.** Whatever went wrong on the way, a bundle has the amount and fits.
   claim if result is :stacked {
@@ -26,11 +27,20 @@ pub fn stack(edit cassettes: Cassettes, edit faults: Faults, amount: Amount) -> 
   claim if result is :unpayable { cassettes == old cassettes }
   claim if (old faults).armed.is_empty() { result is :stacked | :unpayable }
 
+  // **Scarce notes.** Without a fault, it picks the best mix and nothing else.
+  claim if (old faults).armed.is_empty() and result is :stacked {
+    picked_best_mix(old cassettes, cassettes, amount)
+  }
+
   var plan = plan_rest(cassettes, amount) else return :unpayable
+  spec first_plan = plan
   while plan.find_where(count => count > 0) is some(slot) {
     invariant completes(plan, cassettes, amount)
     invariant keeps_notes_inside(old cassettes, cassettes)
-    invariant if (old faults).armed.is_empty() { faults.armed.is_empty() }
+    invariant only_move_onward(old cassettes, cassettes)
+    invariant if (old faults).armed.is_empty() {
+      faults.armed.is_empty() and is_picking(first_plan, plan, old cassettes, cassettes)
+    }
 
     edit cassette = cassettes[slot]
     left = cassette.count_in(:cassette)
@@ -68,6 +78,7 @@ fn replan(edit cassettes: Cassettes, amount: Amount) -> Mix? {
   }
 
   claim keeps_notes_inside(old cassettes, cassettes)
+  claim only_move_onward(old cassettes, cassettes)
 
   if plan_rest(cassettes, amount) is some(plan) { return plan }
   move_all(edit cassettes, :stacker, :reject_bin)
@@ -77,6 +88,15 @@ fn replan(edit cassettes: Cassettes, amount: Amount) -> Mix? {
 // Chooses the notes to add to those in the stacker.
 fn plan_rest(cassettes: Cassettes, amount: Amount) -> Mix? {
   claim if result is some(plan) { completes(plan, cassettes, amount) }
+  claim if result is some(plan) {
+    is_best(
+      plan,
+      notes_in(cassettes, :cassette),
+      amount - value_in(cassettes, :stacker),
+      max_bundle_size - stacked_count(cassettes),
+    )
+  }
+
   claim if is_clear(cassettes, :stacker) { (result is not none) == can_pay(cassettes, amount) }
 
   rest = amount - value_in(cassettes, :stacker)
@@ -89,7 +109,25 @@ fn stacked_count(cassettes: Cassettes) -> Int { cassettes.sum(each => each.count
 // ## Terms for the claims
 
 pub spec fn can_pay(cassettes: Cassettes, amount: Amount) -> Bool {
-  is_payable(notes_in(cassettes, :cassette), amount, max_bundle_size)
+  is_payable(notes_in(cassettes, :cassette), amount, 50)
+}
+
+// The best mix for the amount has gone from the cassettes to the stacker, and no other note has.
+pub spec fn picked_best_mix(before: Cassettes, after: Cassettes, amount: Amount) -> Bool {
+  any mix: Mix {
+    is_best(mix, notes_in(before, :cassette), amount, 50)
+      and is_picking(mix, [0, 0, 0, 0], before, after)
+  }
+}
+
+// Only the mix's notes have left the cassettes. They're in the stacker, and `rest` have yet to
+// come.
+spec fn is_picking(mix: Mix, rest: Mix, before: Cassettes, after: Cassettes) -> Bool {
+  every slot in 0..slot_count {
+    picked = mix[slot] - rest[slot]
+    after[slot].count_in(:stacker) == picked
+      and after[slot].count_in(:cassette) == before[slot].count_in(:cassette) - picked
+  }
 }
 
 spec fn completes(plan: Mix, cassettes: Cassettes, amount: Amount) -> Bool {
@@ -99,8 +137,9 @@ spec fn completes(plan: Mix, cassettes: Cassettes, amount: Amount) -> Bool {
 }
 
 spec fn keeps_notes_inside(before: Cassettes, after: Cassettes) -> Bool {
-  notes_in(after, :shutter) == notes_in(before, :shutter)
-    and notes_in(after, :customer) == notes_in(before, :customer)
-    and notes_in(after, :retract_bin) == notes_in(before, :retract_bin)
-    and only_move_onward(before, after)
+  every slot in 0..slot_count {
+    after[slot].count_in(:shutter) == before[slot].count_in(:shutter)
+      and after[slot].count_in(:customer) == before[slot].count_in(:customer)
+      and after[slot].count_in(:retract_bin) == before[slot].count_in(:retract_bin)
+  }
 }

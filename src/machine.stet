@@ -29,6 +29,12 @@ pub type Machine {
   } else {
     is_clear(@cassettes, :stacker) or @is_jammed or not @has_power
   }
+  // An open order's `bundle` is the very notes that are there, and it was counted in this cycle.
+  claim if @latest is some(order) and order.fate.is_open {
+    order.bundle == notes_in(@cassettes, if order.fate is :stacked { :stacker } else { :shutter })
+      and order.bundle.sum(notes => notes.count) <= 50
+      and order.cycle == @cycle
+  }
   // Whatever stops the machine also ends its order.
   claim if @latest is some(order) and order.fate.is_open { @has_power and not @is_jammed }
 

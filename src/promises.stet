@@ -1,6 +1,6 @@
 // What every saved change is proved to do, whichever request made it. None of this is run.
-import ./cassette { is_clear, only_move_onward, value_in }
-import ./counting { can_pay }
+import ./cassette { is_clear, notes_in, only_move_onward, value_in }
+import ./counting { can_pay, picked_best_mix }
 import ./order { Order, OrderId }
 import ./state { State }
 
@@ -50,6 +50,37 @@ pub spec fn refuses_only_the_unpayable(before: State, after: State) -> Bool {
     (order.fate is :unpayable) == not can_pay(before.machine.cassettes, order.amount)
       and (order.fate is not :ran_out or not can_pay(after.machine.cassettes, order.amount))
       and (order.fate is :stacked | :unpayable or not before.machine.faults.armed.is_empty())
+  } else {
+    true
+  }
+}
+
+// An order only comes into being by being counted, in the current cycle and with no other order
+// open. Its bundle is what's in the stacker, and no note has come within the customer's reach.
+pub spec fn new_orders_are_as_counted(before: State, after: State) -> Bool {
+  every id: OrderId {
+    if before.recorded(id) is none and after.recorded(id) is some(order) {
+      after.machine.latest == order
+        and order.id == id
+        and before.machine.open_order() is none
+        and order.fate is :stacked | :unpayable | :ran_out | :jammed | :power_lost
+        and order.cycle == before.machine.cycle
+        and order.cycle == after.machine.cycle
+        and order.bundle == notes_in(after.machine.cassettes, :stacker)
+        and is_clear(after.machine.cassettes, :shutter)
+        and notes_in(after.machine.cassettes, :customer)
+          == notes_in(before.machine.cassettes, :customer)
+    }
+  }
+}
+
+// Unless a fault is armed, a new order's bundle is the mix that best spares scarce notes.
+pub spec fn spares_scarce_notes(before: State, after: State) -> Bool {
+  if after.machine.latest is some(order)
+      and before.recorded(order.id) is none
+      and order.fate is :stacked
+      and before.machine.faults.armed.is_empty() {
+    picked_best_mix(before.machine.cassettes, after.machine.cassettes, order.amount)
   } else {
     true
   }

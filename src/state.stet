@@ -35,6 +35,8 @@ pub State is saved_state.Stored {
     proved require promises.pays_only_stacked_orders(before, after)
     proved require promises.taken_means_paid(before, after)
     proved require promises.refuses_only_the_unpayable(before, after)
+    proved require promises.new_orders_are_as_counted(before, after)
+    proved require promises.spares_scarce_notes(before, after)
     proved require promises.notes_stay_on_the_books(before, after)
     proved require promises.closed_cycles_never_change(before, after)
   }
