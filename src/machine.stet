@@ -1,10 +1,11 @@
 // The mechanism. Nothing here waits or uses a port, so each motion happens in one step.
 import server/store
-import ./cassette { Cassette, Cassettes, is_clear, move_all, notes_in, value_in }
+import ./cassette { Cassette, Cassettes, is_clear, move_all, notes_in, only_move_onward, value_in }
 import ./counting
 import ./faults { Faults, Injection, Motion }
 import ./money { Amount, Notes, NotesBySlot, by_slot, slot_count }
 import ./order { Fate, Order, OrderId }
+import ./promises
 import ./refusal { Refusal }
 
 pub type Machine {
@@ -37,6 +38,10 @@ pub type Machine {
   }
   // Whatever stops the machine also ends its order.
   claim if @latest is some(order) and order.fate.is_open { @has_power and not @is_jammed }
+  // Whatever it's asked to do, notes only go where an order's fate says, and never come back.
+  claim every method { promises.notes_go_where_the_fate_says(old self, self) }
+  claim every method except [count] { promises.idle_notes_stay_put(old self, self) }
+  claim every method except [load] { only_move_onward(old @cassettes, @cassettes) }
 
 pub Machine is store.Row
 

@@ -1,8 +1,23 @@
 // What every saved change is proved to do, whichever request made it. None of this is run.
-import ./cassette { is_clear, notes_in, only_move_onward, value_in }
+import ./cassette { all_moved, is_clear, notes_in, only_move_onward, value_in }
 import ./counting { can_pay, picked_best_mix }
-import ./order { Order, OrderId }
+import ./machine { Machine }
+import ./order { Fate, Order, OrderId }
 import ./state { State }
+
+pub spec fn are_all_kept(before: State, after: State) -> Bool {
+  fates_only_advance(before, after)
+    and pays_only_stacked_orders(before, after)
+    and taken_means_paid(before, after)
+    and notes_go_where_the_fate_says(before.machine, after.machine)
+    and idle_notes_stay_put(before.machine, after.machine)
+    and unpaid_means_nothing_got_out(before, after)
+    and refuses_only_the_unpayable(before, after)
+    and new_orders_are_as_counted(before, after)
+    and spares_scarce_notes(before, after)
+    and notes_stay_on_the_books(before, after)
+    and closed_cycles_never_change(before, after)
+}
 
 // An order is never forgotten. Only its fate changes, and that never goes back or leaves a final
 // one.
@@ -12,8 +27,10 @@ pub spec fn fates_only_advance(before: State, after: State) -> Bool {
       after.recorded(id) is some(now)
         and now == Order { ..was, fate: now.fate }
         and (now.fate == was.fate
-          or was.fate is :stacked
-          or (was.fate is :presented and now.fate is not :stacked))
+          or (was.fate is :stacked
+            and now.fate is :presented | :canceled | :jammed | :power_lost | :uncertain)
+          or (was.fate is :presented
+            and now.fate is :taken | :retracted | :uncollected | :uncertain))
     }
   }
 }
@@ -43,11 +60,65 @@ pub spec fn taken_means_paid(before: State, after: State) -> Bool {
   }
 }
 
-// A new order is unpayable exactly when no permitted mix of the notes in the cassettes makes it. It
-// only runs out if none of the rest does, and without a fault it can't fail in any other way.
+// An open order's notes move all together, to where its fate says, and no other note moves. This is
+// written from PROTOCOL.md, and doesn't use Fate's `place` or `can_become`, which the code does.
+pub spec fn notes_go_where_the_fate_says(before: Machine, after: Machine) -> Bool {
+  order = before.open_order() else return true
+  later = after.latest else return false
+  if later != Order { ..order, fate: later.fate } or after.cycle != before.cycle { return false }
+  (was, now) = (before.cassettes, after.cassettes)
+  match (order.fate, later.fate) {
+    (:stacked, :stacked) | (:presented, :presented) => now == was
+    (:stacked, :presented) => all_moved(was, now, :stacker, :shutter)
+    (:stacked, :canceled) => all_moved(was, now, :stacker, :reject_bin)
+    (:stacked, :jammed) => now == was and after.is_jammed
+    (:stacked, :power_lost) => now == was and not after.has_power
+    (:stacked, :uncertain) => all_moved(was, now, :stacker, :uncertain) and is_stopped(after)
+    (:presented, :taken) => all_moved(was, now, :shutter, :customer)
+    (:presented, :retracted | :uncollected) => all_moved(was, now, :shutter, :retract_bin)
+    (:presented, :uncertain) => all_moved(was, now, :shutter, :uncertain) and is_stopped(after)
+    else => false
+  }
+}
+
+// Notes move only as an order is counted or is open, with one exception. What a stop left in the
+// stacker goes to the reject bin, so it can't come out with a later bundle.
+pub spec fn idle_notes_stay_put(before: Machine, after: Machine) -> Bool {
+  (was, now) = (before.cassettes, after.cassettes)
+  if before.open_order() is none and after.latest == before.latest and after.cycle == before.cycle {
+    now == was or all_moved(was, now, :stacker, :reject_bin)
+  } else {
+    true
+  }
+}
+
+// A bank gives the money back when an order ends unpaid, so the customer mustn't have it too. As an
+// order ends that way, nothing is left at the shutter, and the customer has gained nothing.
+// Whatever was at the shutter is in the retract bin, and no note of a counted bundle is uncertain.
+pub spec fn unpaid_means_nothing_got_out(before: State, after: State) -> Bool {
+  (was, now) = (before.machine.cassettes, after.machine.cassettes)
+  every id: OrderId {
+    if after.recorded(id) is some(order)
+        and says_unpaid(order.fate)
+        and before.recorded(id) != order {
+      is_clear(now, :shutter) and every slot in 0..4 {
+        now[slot].count_in(:customer) == was[slot].count_in(:customer)
+          and now[slot].count_in(:retract_bin)
+            == was[slot].count_in(:retract_bin) + was[slot].count_in(:shutter)
+          and (before.recorded(id) is none
+            or now[slot].count_in(:uncertain) == was[slot].count_in(:uncertain))
+      }
+    }
+  }
+}
+
+// A new order is unpayable exactly when no permitted mix of the notes in the cassettes makes it,
+// and then nothing moves. It only runs out if none of the rest does, and without a fault it can't
+// fail in any other way.
 pub spec fn refuses_only_the_unpayable(before: State, after: State) -> Bool {
   if after.machine.latest is some(order) and before.recorded(order.id) is none {
     (order.fate is :unpayable) == not can_pay(before.machine.cassettes, order.amount)
+      and (order.fate is not :unpayable or after.machine.cassettes == before.machine.cassettes)
       and (order.fate is not :ran_out or not can_pay(after.machine.cassettes, order.amount))
       and (order.fate is :stacked | :unpayable or not before.machine.faults.armed.is_empty())
   } else {
@@ -109,6 +180,11 @@ pub spec fn closed_cycles_never_change(before: State, after: State) -> Bool {
       or after.counters_of(cycle) == before.counters_of(cycle)
   }
 }
+
+// The fates that PROTOCOL.md marks "no" under Paid.
+spec fn says_unpaid(fate: Fate) -> Bool { fate is not :stacked | :presented | :taken | :uncertain }
+
+spec fn is_stopped(machine: Machine) -> Bool { machine.is_jammed or not machine.has_power }
 
 spec fn value_let_out(state: State) -> Int {
   value_in(state.machine.cassettes, :shutter) + value_in(state.machine.cassettes, :customer)

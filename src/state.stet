@@ -31,14 +31,7 @@ pub State is saved_state.Stored {
     orders_are_fixed = after.past_orders.all_old_rows(before.past_orders, _ => false)
     tx.guard_rule("a past order is never changed or forgotten", orders_are_fixed)
 
-    proved require promises.fates_only_advance(before, after)
-    proved require promises.pays_only_stacked_orders(before, after)
-    proved require promises.taken_means_paid(before, after)
-    proved require promises.refuses_only_the_unpayable(before, after)
-    proved require promises.new_orders_are_as_counted(before, after)
-    proved require promises.spares_scarce_notes(before, after)
-    proved require promises.notes_stay_on_the_books(before, after)
-    proved require promises.closed_cycles_never_change(before, after)
+    proved require promises.are_all_kept(before, after)
   }
 }
 
@@ -53,8 +46,11 @@ pub fn State.run(edit self, command: Command, now: Moment) -> Reply? {
 }
 
 fn State.apply(edit self, command: Command, now: Moment) {
+  // The slowest promises are proved first, each on its own.
   claim if succeeds { promises.pays_only_stacked_orders(old self, self) }
   claim if succeeds { promises.taken_means_paid(old self, self) }
+  claim if succeeds { promises.unpaid_means_nothing_got_out(old self, self) }
+  claim if succeeds { promises.are_all_kept(old self, self) }
 
   match command {
     :load(notes) => @load(notes)
@@ -70,9 +66,15 @@ fn State.apply(edit self, command: Command, now: Moment) {
   }
 }
 
-pub fn State.retract_if_overdue(edit self, now: Moment) { @machine.retract_if_overdue(now) }
+pub fn State.retract_if_overdue(edit self, now: Moment) {
+  claim promises.are_all_kept(old self, self)
+
+  @machine.retract_if_overdue(now)
+}
 
 fn State.load(edit self, notes: NotesBySlot) {
+  claim if succeeds { promises.are_all_kept(old self, self) }
+
   cycle = @machine.cycle
   closed = ClosedCycle { cassettes: @machine.cassettes }
   @machine.load(notes)
@@ -80,6 +82,8 @@ fn State.load(edit self, notes: NotesBySlot) {
 }
 
 fn State.count(edit self, id: OrderId, amount: Amount) {
+  claim if succeeds { promises.are_all_kept(old self, self) }
+
   if @order(id) is some(known) {
     if known.amount != amount { fail Refusal.conflict }
     return
