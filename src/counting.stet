@@ -127,6 +127,7 @@ spec fn is_picking(mix: Mix, rest: Mix, before: Cassettes, after: Cassettes) -> 
     picked = mix[slot] - rest[slot]
     after[slot].count_in(:stacker) == picked
       and after[slot].count_in(:cassette) == before[slot].count_in(:cassette) - picked
+      and after[slot].count_in(:uncertain) == before[slot].count_in(:uncertain)
   }
 }
 

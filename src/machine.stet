@@ -2,6 +2,7 @@
 import server/store
 import ./cassette { Cassette, Cassettes, is_clear, move_all, notes_in, only_move_onward, value_in }
 import ./counting
+import ./duties
 import ./faults { Faults, Injection, Motion }
 import ./money { Amount, Notes, NotesBySlot, by_slot, slot_count }
 import ./order { Fate, Order, OrderId }
@@ -12,8 +13,8 @@ pub type Machine {
   // A cycle lasts from one load of cassettes to the next. In cycle 0 there are none yet.
   pub readonly cycle: u32 = 0,
   pub readonly cassettes: Cassettes = [Cassette(Notes {}); slot_count],
-  pub readonly latest: Order? = none,  // No earlier order can still be open.
-  collect_by: Moment? = none,          // The deadline of the bundle that was presented last.
+  pub readonly latest: Order? = none,       // No earlier order can still be open.
+  pub readonly collect_by: Moment? = none,  // The deadline of the bundle that was presented last.
   pub readonly faults: Faults = Faults(),
   pub readonly is_jammed: Bool = false,
   pub readonly has_power: Bool = true,
@@ -66,6 +67,7 @@ pub fn Machine.load(edit self, notes: NotesBySlot) {
 
 // Begins a new order, which becomes the latest.
 pub fn Machine.count(edit self, id: OrderId, amount: Amount) {
+  claim if (old @faults).armed.is_empty() { duties.loses_no_notes(old self, self) }
   claim value_in(@cassettes, :customer) == value_in(old @cassettes, :customer)
 
   @check_idle()
@@ -109,6 +111,10 @@ pub fn Machine.retract_if_overdue(edit self, now: Moment) {
 fn Machine.carry_bundle(edit self, motion: Motion, goal: Fate) {
   proved require @latest is some(order) and order.fate.can_become(goal)
   proved require goal is :presented | :canceled | :retracted | :uncollected
+  claim old @latest is some(order) and duties.reaches(old self, self, order.id, goal)
+  claim if (old @faults).armed.is_empty() {
+    @has_power and not @is_jammed and duties.loses_no_notes(old self, self)
+  }
 
   edit order = @latest else panic("an order is open")
   is_inside = goal is :canceled

@@ -2,6 +2,7 @@
 import server/saved_state
 import server/store
 import ./cassette { Cassettes }
+import ./duties
 import ./machine { Machine }
 import ./money { Amount, NotesBySlot }
 import ./order { Order, OrderId }
@@ -39,6 +40,21 @@ pub fn State.new() -> State { State {} }
 
 // Returns none if a power loss struck the command, which is then never answered.
 pub fn State.run(edit self, command: Command, now: Moment) -> Reply? {
+  claim if duties.refusal_for(command, old self) is some(reason) {
+    fails reason and identical(self, old self)
+  } else {
+    succeeds
+  }
+
+  claim if succeeds { duties.is_carried_out(command, now, old self, self) }
+  claim if succeeds { duties.stops_only_when_told(command, old @machine, @machine) }
+  claim if succeeds {
+    match result {
+      some(reply) => duties.is_true_reply(reply, command, self)
+      none => (old @machine).has_power and not @machine.has_power and command is not :cut_power
+    }
+  }
+
   had_power = @machine.has_power
   @apply(command, now)
   was_struck = had_power and not @machine.has_power and command is not :cut_power
@@ -51,6 +67,13 @@ fn State.apply(edit self, command: Command, now: Moment) {
   claim if succeeds { promises.taken_means_paid(old self, self) }
   claim if succeeds { promises.unpaid_means_nothing_got_out(old self, self) }
   claim if succeeds { promises.are_all_kept(old self, self) }
+  claim if succeeds { duties.is_carried_out(command, now, old self, self) }
+  claim if succeeds { duties.stops_only_when_told(command, old @machine, @machine) }
+  claim if duties.refusal_for(command, old self) is some(reason) {
+    fails reason and identical(self, old self)
+  } else {
+    succeeds
+  }
 
   match command {
     :load(notes) => @load(notes)
@@ -113,6 +136,9 @@ pub fn State.order(self, id: OrderId) -> Order? {
 }
 
 pub fn State.answer(self, query: Query) -> Reply {
+  claim if query is :order(id) { duties.reports(result, id, self) }
+  claim if query is :counters(cycle) { result == @counters(cycle else @machine.cycle) }
+
   match query {
     :counters(cycle) => @counters(cycle else @machine.cycle)
     :order(id) => :order(@order(id) else return :refused(Refusal.unknown_order))

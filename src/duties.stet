@@ -1,0 +1,98 @@
+// What a command has to do, and what its reply has to say. A machine that did nothing would keep
+// all the promises, but not these. They're written from PROTOCOL.md, and none of this is run.
+import ./cassette { notes_in }
+import ./machine { Machine }
+import ./order { Fate, OrderId }
+import ./refusal { Refusal }
+import ./requests { Command, Reply }
+import ./state { State }
+
+// The only reasons to refuse a command.
+pub spec fn refusal_for(command: Command, state: State) -> Refusal? {
+  machine = state.machine
+  match command {
+    :count(id, amount) if state.recorded(id) is some(known) => if known.amount == amount {
+      none
+    } else {
+      :conflict
+    }
+    :load(_) | :count(_, _) if not machine.has_power => :no_power
+    :load(_) | :count(_, _) if machine.is_jammed => :jammed
+    :load(_) | :count(_, _) if machine.latest?.fate is some(:stacked | :presented) => :busy
+    :inject(_) if machine.faults.armed.size == 255 => :too_many_faults
+    else => none
+  }
+}
+
+// What a command that isn't refused has done. The promises say where that leaves the notes.
+pub spec fn is_carried_out(command: Command, now: Moment, before: State, after: State) -> Bool {
+  (was, machine) = (before.machine, after.machine)
+  match command {
+    :load(notes) =>
+      machine.cycle == was.cycle + 1 and notes_in(machine.cassettes, :cassette) == notes
+    :count(id, amount) if before.recorded(id) is none =>
+      machine.latest is some(order) and order.id == id and order.amount == amount
+    :present(id, timeout) if is_at(was, id, :stacked) => reaches(was, machine, id, :presented)
+      and if timeout is some(wait) {
+        machine.collect_by == now + wait
+      } else {
+        machine.collect_by is none
+      }
+    :take_bundle(id) if is_at(was, id, :presented) => is_at(machine, id, :taken)
+    :retract(id) if is_at(was, id, :stacked) => reaches(was, machine, id, :canceled)
+    :retract(id) if is_at(was, id, :presented) => reaches(was, machine, id, :retracted)
+
+    // A repeat, or a request for an order that isn't at that step, moves nothing.
+    :count(_, _) | :present(_, _) | :take_bundle(_) | :retract(_) => machine == was
+
+    :inject(injection) =>
+      machine.faults.armed == was.faults.armed + [injection] and machine.latest == was.latest
+    :disarm => machine.faults.armed.is_empty() and machine.latest == was.latest
+    :clear_jam => not machine.is_jammed and machine.latest == was.latest
+    :cut_power => not machine.has_power
+    :restore_power => machine.has_power and machine.latest == was.latest
+  }
+}
+
+// The machine never stops, or loses track of a note, unless a caller has asked it to.
+pub spec fn stops_only_when_told(command: Command, before: Machine, after: Machine) -> Bool {
+  if command is :cut_power or not before.faults.armed.is_empty() { return true }
+  (before.is_jammed or not after.is_jammed)
+    and (after.has_power or not before.has_power)
+    and (command is :load(_) or loses_no_notes(before, after))
+}
+
+pub spec fn loses_no_notes(before: Machine, after: Machine) -> Bool {
+  every slot in 0..4 {
+    after.cassettes[slot].count_in(:uncertain) == before.cassettes[slot].count_in(:uncertain)
+  }
+}
+
+// A reply about an order or about the counters says just what was saved.
+pub spec fn is_true_reply(reply: Reply, command: Command, after: State) -> Bool {
+  match command {
+    :load(_) => reply == :counters(after.machine.cycle, after.machine.cassettes)
+    :count(id, _) | :present(id, _) | :take_bundle(id) | :retract(id) => reports(reply, id, after)
+    else => reply is :sensors(_)
+  }
+}
+
+pub spec fn reports(reply: Reply, id: OrderId, state: State) -> Bool {
+  match state.recorded(id) {
+    some(order) => reply == :order(order)
+    none => reply == :refused(:unknown_order)
+  }
+}
+
+spec fn is_at(machine: Machine, id: OrderId, fate: Fate) -> Bool {
+  machine.latest is some(order) and order.id == id and order.fate == fate
+}
+
+// The order gets to its goal, unless an armed fault ends it on the way.
+pub spec fn reaches(before: Machine, after: Machine, id: OrderId, goal: Fate) -> Bool {
+  is_at(after, id, goal)
+    or (not before.faults.armed.is_empty()
+      and (is_at(after, id, :jammed)
+        or is_at(after, id, :power_lost)
+        or is_at(after, id, :uncertain)))
+}
