@@ -8,6 +8,8 @@ import ./order { Fate }
 // Returns the order's fate.
 pub fn stack(edit cassettes: Cassettes, edit faults: Faults, amount: Amount) -> Fate {
   require is_clear(cassettes, :stacker)
+  claim never panics
+  claim terminates
   claim result is :stacked | :unpayable | :ran_out | :jammed | :power_lost
   claim keeps_notes_inside(old cassettes, cassettes)
   claim only_move_onward(old cassettes, cassettes)
@@ -35,6 +37,7 @@ pub fn stack(edit cassettes: Cassettes, edit faults: Faults, amount: Amount) -> 
   var plan = plan_rest(cassettes, amount) else return :unpayable
   spec first_plan = plan
   while plan.find_where(count => count > 0) is some(slot) {
+    decreases cassettes.sum(each => each.count_in(:cassette))
     invariant completes(plan, cassettes, amount)
     invariant keeps_notes_inside(old cassettes, cassettes)
     invariant only_move_onward(old cassettes, cassettes)
@@ -44,6 +47,7 @@ pub fn stack(edit cassettes: Cassettes, edit faults: Faults, amount: Amount) -> 
 
     edit cassette = cassettes[slot]
     left = cassette.count_in(:cassette)
+    prove left >= plan[slot] > 0 by { cases slot }
     fault = faults.strike(:pick)
     match fault {
       some(:double) if left >= 2 => cassette.move(2, :cassette, :reject_bin)
@@ -62,6 +66,7 @@ pub fn stack(edit cassettes: Cassettes, edit faults: Faults, amount: Amount) -> 
     is_short = cassette.count_in(:cassette) < plan[slot]
     prove is_short or completes(plan, cassettes, amount) by { cases slot }
     prove if is_short { fault is not none }
+    prove fits(cassettes, amount) by { cases slot }
     if is_short { plan = replan(edit cassettes, amount) else return :ran_out }
   }
 
@@ -71,6 +76,9 @@ pub fn stack(edit cassettes: Cassettes, edit faults: Faults, amount: Amount) -> 
 // Notes can't be taken back out of the stacker. So if those that are in it can't be made up to the
 // amount, they're all discarded, in case a different mix still can.
 fn replan(edit cassettes: Cassettes, amount: Amount) -> Mix? {
+  proved require fits(cassettes, amount)
+  claim never panics
+  claim notes_in(cassettes, :cassette) == notes_in(old cassettes, :cassette)
   claim if result is some(plan) {
     completes(plan, cassettes, amount)
   } else {
@@ -87,6 +95,7 @@ fn replan(edit cassettes: Cassettes, amount: Amount) -> Mix? {
 
 // Chooses the notes to add to those in the stacker.
 fn plan_rest(cassettes: Cassettes, amount: Amount) -> Mix? {
+  proved require fits(cassettes, amount)
   claim if result is some(plan) { completes(plan, cassettes, amount) }
   claim if result is some(plan) {
     is_best(
@@ -129,6 +138,11 @@ spec fn is_picking(mix: Mix, rest: Mix, before: Cassettes, after: Cassettes) -> 
       and after[slot].count_in(:cassette) == before[slot].count_in(:cassette) - picked
       and after[slot].count_in(:uncertain) == before[slot].count_in(:uncertain)
   }
+}
+
+// The stacker has no more than a bundle for the amount could.
+spec fn fits(cassettes: Cassettes, amount: Amount) -> Bool {
+  value_in(cassettes, :stacker) <= amount and stacked_count(cassettes) <= max_bundle_size
 }
 
 spec fn completes(plan: Mix, cassettes: Cassettes, amount: Amount) -> Bool {

@@ -67,6 +67,7 @@ pub fn Machine.load(edit self, notes: NotesBySlot) {
 
 // Begins a new order, which becomes the latest.
 pub fn Machine.count(edit self, id: OrderId, amount: Amount) {
+  claim never panics
   claim if (old @faults).armed.is_empty() { duties.loses_no_notes(old self, self) }
   claim value_in(@cassettes, :customer) == value_in(old @cassettes, :customer)
 
@@ -82,6 +83,8 @@ pub fn Machine.count(edit self, id: OrderId, amount: Amount) {
 // Each of these does nothing unless the bundle is where that motion starts.
 
 pub fn Machine.present(edit self, collect_by: Moment?) {
+  claim never panics
+
   if @latest?.fate is not some(:stacked) { return }
   @collect_by = collect_by
   @carry_bundle(:present, :presented)
@@ -89,11 +92,15 @@ pub fn Machine.present(edit self, collect_by: Moment?) {
 
 // The customer takes the bundle.
 pub fn Machine.hand_over(edit self) {
+  claim never panics
+
   edit order = @latest else return
   if order.fate is :presented { order.move_bundle(edit @cassettes, :taken) }
 }
 
 pub fn Machine.retract(edit self) {
+  claim never panics
+
   order = @open_order() else return
   @carry_bundle(:retract, if order.fate is :stacked { :canceled } else { :retracted })
 }
@@ -103,6 +110,8 @@ pub fn Machine.is_overdue(self, now: Moment) -> Bool {
 }
 
 pub fn Machine.retract_if_overdue(edit self, now: Moment) {
+  claim never panics
+
   if @is_overdue(now) { @carry_bundle(:retract, :uncollected) }
 }
 

@@ -112,6 +112,17 @@ pub spec fn unpaid_means_nothing_got_out(before: State, after: State) -> Bool {
   }
 }
 
+// A presented bundle keeps its deadline. Before that it's never called uncollected, and from then
+// on it can't be taken, and the next change ends its order.
+pub spec fn deadlines_are_kept(before: Machine, after: Machine, now: Moment) -> Bool {
+  if before.latest?.fate is not some(:presented) { return true }
+  if before.collect_by is some(deadline) and now >= deadline {
+    after.latest?.fate is some(:uncollected | :uncertain)
+  } else {
+    after.latest?.fate is not some(:uncollected) and after.collect_by == before.collect_by
+  }
+}
+
 // A new order is unpayable exactly when no permitted mix of the notes in the cassettes makes it,
 // and then nothing moves. It only runs out if none of the rest does, and without a fault it can't
 // fail in any other way.

@@ -33,6 +33,7 @@ pub State is saved_state.Stored {
     tx.guard_rule("a past order is never changed or forgotten", orders_are_fixed)
 
     proved require promises.are_all_kept(before, after)
+    proved require promises.deadlines_are_kept(before.machine, after.machine, tx.now)
   }
 }
 
