@@ -3,6 +3,7 @@ import cursor { Cursor }
 import ./cassette { Place }
 import ./faults { Fault, Injection, Motion, can_strike }
 import ./money { Amount, Notes, NotesBySlot, slot_count }
+import ./order { Order }
 import ./refusal { Refusal }
 import ./requests { Reply, Request }
 
@@ -43,6 +44,11 @@ pub fn Header.payload_size(self) -> Size { @kind.payload_size }
 
 pub fn parse_request(header: Header, payload: [u8]) -> Request {
   require payload.size == header.payload_size()
+  claim if succeeds and header.kind is :count | :present | :retract | :take_bundle | :order {
+    is_order_request(result, header.kind.code, payload)
+  }
+
+  claim if header.kind is :count { fails == (big_endian(payload[8..]) == 0) }
 
   var fields = cursor.new(payload)
   read_request(header.kind, edit fields) catch cursor.Error(_) {
@@ -100,6 +106,8 @@ fn read_injection(edit fields: Cursor) -> Injection {
 }
 
 pub fn encode_reply(reply: Reply) -> List<u8> {
+  claim if reply is :order(order) { is_order_frame(result, order) }
+
   var payload = List<u8>()
   match reply {
     :sensors(sensors) => {
@@ -145,4 +153,35 @@ fn byte_of(flag: Bool) -> u8 {
 
 fn frame(code: u8, payload: [u8]) -> List<u8> {
   concat([[marker, code], u16(payload.size).be_bytes(), payload])
+}
+
+// ## Terms for the claims
+
+// The request is about the order, and for the amount, that its bytes give.
+spec fn is_order_request(request: Request, code: u8, payload: [u8]) -> Bool {
+  if payload.size < 8 { return false }
+  (id, rest) = (big_endian(payload[..8]), big_endian(payload[8..]))
+  match request {
+    :command(:count(asked, amount)) => code == 0x02 and asked == id and amount == rest
+    :command(:present(asked, _)) => code == 0x03 and asked == id
+    :command(:retract(asked)) => code == 0x04 and asked == id
+    :command(:take_bundle(asked)) => code == 0x10 and asked == id
+    :query(:order(asked)) => code == 0x22 and asked == id
+    else => false
+  }
+}
+
+// The bytes are the ORDER reply for this order.
+spec fn is_order_frame(bytes: [u8], order: Order) -> Bool {
+  bytes.size == 45
+    and bytes[..4] == [0xBD, 0xA2, 0, 41]
+    and big_endian(bytes[4..12]) == order.id
+    and big_endian(bytes[12..16]) == order.amount
+    and bytes[16] == order.fate.code
+    and big_endian(bytes[17..21]) == order.cycle
+    and every slot in 0..4 {
+      at = 21 + 6 * slot
+      big_endian(bytes[at..at + 4]) == order.bundle[slot].denomination
+        and big_endian(bytes[at + 4..at + 6]) == order.bundle[slot].count
+    }
 }
