@@ -1,12 +1,15 @@
 // These tests run the real main on a simulated network, disk and clock.
 import tasks
 import server/scenarios {
-  checkpoint, move_clock, power_loss, send_sigterm, set_disk_fault, start, wait, write_bytes,
+  checkpoint, close, move_clock, power_loss, send_sigterm, set_disk_fault, start, wait, write_bytes,
 }
 import ./client {
   clear_jam, count, counters, cut_power, disarm, from_hex, inject, load, order, present,
   restore_power, retract, send, sensors, take_bundle,
 }
+import ./model { Model }
+import ./requests { Request }
+import ./steps { SmallLoad, Step, Withdrawal, command_for, steps_for, tick }
 
 with scenarios
 
@@ -531,5 +534,38 @@ test "a shutdown doesn't wait for an idle client" {
     expect since.exit_codes() == [0]
     elapsed_ms = checkpoint().at - since.at
     expect elapsed_ms < 1000
+  })
+}
+
+// ## Generated runs
+
+fn expect_same_reply(edit model: Model, request: Request) {
+  expect send(client.frame_for(request)) == model.respond(request)
+  close("host")  // A power loss may have closed the server's end.
+}
+
+// The server crashes after each step whose position is in `crashes`, and the model doesn't notice.
+test "the server agrees with the model, through crashes" (
+  first: SmallLoad,
+  plans: [Withdrawal; 6],
+  crashes: [u8; 3],
+) {
+  steps = [Step.load(first)] + steps_for(plans)
+  with_server(() => {
+    var model = Model()
+    for at, step in steps {
+      if command_for(step) is some(command) { expect_same_reply(edit model, :command(command)) }
+      if step is :tick {
+        move_clock(tick)
+        model.wait(tick)
+      }
+
+      if crashes.any(position => position % steps.size == at) {
+        power_loss()
+        start([])
+      }
+    }
+
+    for query in model.all_queries() { expect_same_reply(edit model, :query(query)) }
   })
 }

@@ -2,50 +2,12 @@
 import random
 import ./cassette { Place }
 import ./client
-import ./faults { Fault, Injection, Motion }
+import ./faults { Fault, Injection }
 import ./model { Model }
-import ./money { Notes, by_slot }
+import ./money { Notes }
 import ./protocol
 import ./requests { Request }
-
-// Small ranges make orders repeat, and cassettes run out.
-type Small = Int where 1 <= it <= 6
-type Skip = Int where 0 <= it <= 3
-type SmallAmount = Int where 1 <= it <= 20
-type SmallLoad = [(Small, Small); 4]
-
-type Step =
-  | load(SmallLoad)
-  | count(id: Small, amount: SmallAmount)
-  | present(id: Small, ticks: Small?)
-  | take_bundle(Small)
-  | retract(Small)
-  | tick  // A second passes.
-  | inject(fault: Fault, motion: Motion, skip: Skip)
-  | disarm
-  | cut_power
-  | restore_power
-  | clear_jam
-
-fn command_for(step: Step) -> Command? {
-  match step {
-    :load(cassettes) =>
-      :load(by_slot(slot => Notes { denomination: cassettes[slot].0, count: cassettes[slot].1 }))
-    :count(id, amount) => :count(u64(id), amount)
-    :present(id, ticks) => :present(u64(id), ticks.map(count => 1s * count))
-    :take_bundle(id) => :take_bundle(u64(id))
-    :retract(id) => :retract(u64(id))
-    :tick => none
-    :inject(fault, motion, skip) => {
-      if not faults.can_strike(fault, motion) { return none }
-      :inject(Injection { fault, motion, skip: u16(skip) })
-    }
-    :disarm => :disarm
-    :cut_power => :cut_power
-    :restore_power => :restore_power
-    :clear_jam => :clear_jam
-  }
-}
+import ./steps { SmallLoad, Step, Withdrawal, command_for, steps_for, tick }
 
 // The State beside the model. Each request and reply goes through the protocol's bytes.
 type Pair { state: State = State(), model: Model = Model(), now: Moment = Moment.epoch() }
@@ -66,9 +28,9 @@ fn Pair.run(edit self, command: Command) {
   @compare()
 }
 
-fn Pair.tick(edit self) {
-  @now += 1s
-  @model.wait(1s)
+fn Pair.wait(edit self) {
+  @now += tick
+  @model.wait(tick)
   @compare()
 }
 
@@ -89,7 +51,7 @@ fn Pair.compare(edit self) {
 fn expect_agreement(steps: [Step]) {
   var pair = Pair {}
   for step in steps {
-    if step is :tick { pair.tick() }
+    if step is :tick { pair.wait() }
     if command_for(step) is some(command) { pair.run(command) }
   }
 }
@@ -102,29 +64,8 @@ test "the model and the machine both refuse a 256th fault" {
   expect_agreement(List.filled(256, Step.inject(:power_loss, :retract, 0)))
 }
 
-// Random steps seldom get far into one withdrawal, so this test lays out six.
-data Withdrawal {
-  amount: SmallAmount,
-  faults: [(Fault, Motion, Skip); 2],
-  is_presented: Bool,
-  ticks: Small?,
-  interruption: Step,
-  is_taken: Bool,
-}
-
 test "withdrawals with faults agree with the model" (first: SmallLoad, plans: [Withdrawal; 6]) {
-  var steps: List<Step> = [:load(first)]
-  for index, plan in plans {
-    id = index + 1
-    for (fault, motion, skip) in plan.faults { steps.push(:inject(fault, motion, skip)) }
-    steps.push(:count(id, plan.amount))
-    if plan.is_presented { steps.push(:present(id, plan.ticks)) }
-    steps.append([:tick, plan.interruption])
-    steps.push(if plan.is_taken { :take_bundle(id) } else { :retract(id) })
-    steps.append([:clear_jam, :restore_power])
-  }
-
-  expect_agreement(steps)
+  expect_agreement([Step.load(first)] + steps_for(plans))
 }
 
 // ## Full bundles
