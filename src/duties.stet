@@ -88,11 +88,14 @@ spec fn is_at(machine: Machine, id: OrderId, fate: Fate) -> Bool {
   machine.latest is some(order) and order.id == id and order.fate == fate
 }
 
-// The order gets to its goal, unless an armed fault ends it on the way.
+// The order gets to its goal, unless an armed fault ends it on the way. Only a bundle that's being
+// canceled stays away from the shutter, so any other is then uncertain.
 pub spec fn reaches(before: Machine, after: Machine, id: OrderId, goal: Fate) -> Bool {
-  is_at(after, id, goal)
-    or (not before.faults.armed.is_empty()
-      and (is_at(after, id, :jammed)
-        or is_at(after, id, :power_lost)
-        or is_at(after, id, :uncertain)))
+  is_struck = if goal is :canceled {
+    is_at(after, id, :jammed) or is_at(after, id, :power_lost)
+  } else {
+    is_at(after, id, :uncertain)
+  }
+
+  is_at(after, id, goal) or (is_struck and not before.faults.armed.is_empty())
 }
