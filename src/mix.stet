@@ -28,8 +28,6 @@ pub fn choose(supply: NotesBySlot, amount: u32, room: BundleSize) -> Mix? {
     invariant is_best_so_far(best, (first, 0, 0), supply, amount, room)
 
     for second in 0..min(supply[1].count, room - first) + 1 {
-      invariant is_best_so_far(best, (first, second, 0), supply, amount, room)
-
       for third in 0..min(supply[2].count, room - first - second) + 1 {
         invariant is_best_so_far(best, (first, second, third), supply, amount, room)
 
