@@ -27,6 +27,9 @@ PROTOCOL.md gives each request's rules. These are the ones that a caller is leas
 
 - Motions take no time. Only a presented bundle's timeout does, and that follows the server's date and
   time, so it runs on while the server is stopped.
+- A command is timed when it gets its turn at the machine. One that gets it at or after a bundle's
+  deadline finds the bundle retracted, even if the PRESENT hasn't been answered yet.
+- If a LOAD or a new COUNT could be refused for several reasons, no_power comes first, and then jammed.
 - A COUNT that's refused as busy, jammed or without power isn't recorded, so its id can be sent again.
 - A power loss that strikes a request closes its connection with no reply.
 - A bundle that's at the shutter, or on its way there or back, becomes uncertain if the machine stops.
