@@ -218,6 +218,16 @@ test "a deadline holds while the PRESENT that set it is still being saved" {
   })
 }
 
+test "a timeout that begins just after the clock was set back isn't longer for it" {
+  with_loaded_machine(() => {
+    _ = send(count(1, 50))
+    move_clock(-50s)
+    _ = send(present(1, 5000))
+    wait(20s)
+    expect send(take_bundle(1)) == "order 1 for 50 uncollected 50x1"
+  })
+}
+
 test "a deadline outlives the server" {
   with_loaded_machine(() => {
     _ = send(count(1, 50) + present(1, 30_000))
