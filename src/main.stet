@@ -7,8 +7,15 @@ import system
 import tasks
 import server/listener
 import server/saved_state
-import ./state { database }
+import ./state { State, database }
 import ./talk
+
+// Wherever a deadline is set or enforced, it's by the clock as it reads during that change.
+claim before State.run(_, _, now) inside talk.take_turn { last Clock.now returned now }
+
+claim before State.retract_if_overdue(_, now) inside talk.retract_uncollected {
+  last Clock.now returned now
+}
 
 data Options is cli.Cli {
   listen: net.Address,  // where clients connect

@@ -66,14 +66,16 @@ type Turn = ran(Reply?) | retracted_first
 // retraction is a change of its own, so that a refusal of the command can't undo it.
 fn run_command(command: Command) -> Reply? {
   loop {
-    turn = database.change(rules.no_caller(), (state, tx) => {
-      if not state.machine.is_overdue(tx.now) { return Turn.ran(state.run(command, tx.now)) }
-      retract_uncollected(edit state, edit tx)
-      :retracted_first
-    })
-
+    turn =
+      database.change(rules.no_caller(), (state, tx) => take_turn(edit state, edit tx, command))
     if turn is :ran(reply) { return reply }
   }
+}
+
+fn take_turn(edit state: State, edit tx: saved_state.Tx, command: Command) -> Turn {
+  if not state.machine.is_overdue(tx.now) { return :ran(state.run(command, tx.now)) }
+  retract_uncollected(edit state, edit tx)
+  :retracted_first
 }
 
 fn retract_uncollected(edit state: State, edit tx: saved_state.Tx) {
