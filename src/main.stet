@@ -7,15 +7,21 @@ import system
 import tasks
 import server/listener
 import server/saved_state
+import ./machine { Machine }
 import ./state { State, database }
 import ./talk
 
-// Wherever a deadline is set or enforced, it's by the clock as it reads during that change.
+// Wherever a deadline is set or enforced, it's by the clock as it reads during that change. The
+// store's `tx.now` won't do, since it stands still for a while after the clock is set back.
 claim before State.run(_, _, now) inside talk.take_turn { last Clock.now returned now }
 
 claim before State.retract_if_overdue(_, now) inside talk.retract_uncollected {
   last Clock.now returned now
 }
+
+// Those two are proved to keep deadlines, and a bundle isn't taken or timed out in any other way.
+claim never uses Machine.hand_over except [State.run]
+claim never uses Machine.retract_if_overdue except [State.retract_if_overdue]
 
 data Options is cli.Cli {
   listen: net.Address,  // where clients connect

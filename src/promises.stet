@@ -12,6 +12,7 @@ pub spec fn are_all_kept(before: State, after: State) -> Bool {
     and notes_go_where_the_fate_says(before.machine, after.machine)
     and idle_notes_stay_put(before.machine, after.machine)
     and unpaid_means_nothing_got_out(before, after)
+    and deadline_stays_fixed(before.machine, after.machine)
     and refuses_only_the_unpayable(before, after)
     and new_orders_are_as_counted(before, after)
     and spares_scarce_notes(before, after)
@@ -112,14 +113,19 @@ pub spec fn unpaid_means_nothing_got_out(before: State, after: State) -> Bool {
   }
 }
 
-// A presented bundle keeps its deadline. Before that it's never called uncollected, and from then
-// on it can't be taken, and the next change ends its order.
+// A presented bundle keeps its deadline.
+pub spec fn deadline_stays_fixed(before: Machine, after: Machine) -> Bool {
+  before.latest?.fate is not some(:presented) or after.collect_by == before.collect_by
+}
+
+// Before its deadline a bundle is never called uncollected. From then on it can't be taken, and the
+// next change ends its order. This one needs the time, so it's claimed by the methods that have it.
 pub spec fn deadlines_are_kept(before: Machine, after: Machine, now: Moment) -> Bool {
   if before.latest?.fate is not some(:presented) { return true }
   if before.collect_by is some(deadline) and now >= deadline {
     after.latest?.fate is some(:uncollected | :uncertain)
   } else {
-    after.latest?.fate is not some(:uncollected) and after.collect_by == before.collect_by
+    after.latest?.fate is not some(:uncollected)
   }
 }
 

@@ -33,7 +33,6 @@ pub State is saved_state.Stored {
     tx.guard_rule("a past order is never changed or forgotten", orders_are_fixed)
 
     proved require promises.are_all_kept(before, after)
-    proved require promises.deadlines_are_kept(before.machine, after.machine, tx.now)
   }
 }
 
@@ -41,6 +40,8 @@ pub fn State.new() -> State { State {} }
 
 // Returns none if a power loss struck the command, which is then never answered.
 pub fn State.run(edit self, command: Command, now: Moment) -> Reply? {
+  proved require not @machine.is_overdue(now)
+  claim if succeeds { promises.deadlines_are_kept(old @machine, @machine, now) }
   claim if duties.refusal_for(command, old self) is some(reason) {
     fails reason and identical(self, old self)
   } else {
@@ -63,11 +64,14 @@ pub fn State.run(edit self, command: Command, now: Moment) -> Reply? {
 }
 
 fn State.apply(edit self, command: Command, now: Moment) {
+  proved require not @machine.is_overdue(now)
+
   // The slowest promises are proved first, each on its own.
   claim if succeeds { promises.pays_only_stacked_orders(old self, self) }
   claim if succeeds { promises.taken_means_paid(old self, self) }
   claim if succeeds { promises.unpaid_means_nothing_got_out(old self, self) }
   claim if succeeds { promises.are_all_kept(old self, self) }
+  claim if succeeds { promises.deadlines_are_kept(old @machine, @machine, now) }
   claim if succeeds { duties.is_carried_out(command, now, old self, self) }
   claim if succeeds { duties.stops_only_when_told(command, old @machine, @machine) }
   claim if duties.refusal_for(command, old self) is some(reason) {
@@ -92,6 +96,7 @@ fn State.apply(edit self, command: Command, now: Moment) {
 
 pub fn State.retract_if_overdue(edit self, now: Moment) {
   claim promises.are_all_kept(old self, self)
+  claim promises.deadlines_are_kept(old @machine, @machine, now)
 
   @machine.retract_if_overdue(now)
 }

@@ -73,12 +73,13 @@ fn run_command(command: Command) -> Reply? {
 }
 
 fn take_turn(edit state: State, edit tx: saved_state.Tx, command: Command) -> Turn {
-  if not state.machine.is_overdue(tx.now) { return :ran(state.run(command, tx.now)) }
+  now = Clock.now()
+  if not state.machine.is_overdue(now) { return :ran(state.run(command, now)) }
   retract_uncollected(edit state, edit tx)
   :retracted_first
 }
 
 fn retract_uncollected(edit state: State, edit tx: saved_state.Tx) {
   tx.allow_when_full()  // Queries have to wait for this change too.
-  state.retract_if_overdue(tx.now)
+  state.retract_if_overdue(Clock.now())
 }
