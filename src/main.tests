@@ -228,6 +228,15 @@ test "a timeout that begins just after the clock was set back isn't longer for i
   })
 }
 
+test "setting the clock back doesn't revive a bundle that timed out while nobody was asking" {
+  with_loaded_machine(() => {
+    _ = send(count(1, 50) + present(1, 5000))
+    wait(5m)
+    move_clock(-1h)
+    expect send(take_bundle(1)) == "order 1 for 50 uncollected 50x1"
+  })
+}
+
 test "a deadline outlives the server" {
   with_loaded_machine(() => {
     _ = send(count(1, 50) + present(1, 30_000))
