@@ -237,6 +237,33 @@ test "setting the clock back doesn't revive a bundle that timed out while nobody
   })
 }
 
+// The clock stays 5 seconds clear of the deadline, so the time that requests take never decides it.
+test "however the clock is set, a bundle is uncollected just if it has ever passed the deadline" {
+  with_loaded_machine(() => {
+    _ = send(count(1, 50))
+    move_clock(each(0s, -50s))
+    timeout = each(5s, 25s, 45s)
+    _ = send(present(1, u32(timeout.ms())))
+
+    var clock = 0s, has_passed = false
+    for _ in 0..2 {
+      step = each(-1h, -30s, 0s, 20s)
+      move_clock(step)
+      wait(20s)
+      clock += step + 20s
+      has_passed = has_passed or clock >= timeout
+    }
+
+    if each(false, true) {
+      power_loss()
+      start([])
+    }
+
+    fate = if has_passed { "uncollected" } else { "taken" }
+    expect send(take_bundle(1), "customer") == "order 1 for 50 {fate} 50x1"
+  })
+}
+
 test "a deadline outlives the server" {
   with_loaded_machine(() => {
     _ = send(count(1, 50) + present(1, 30_000))
