@@ -26,7 +26,8 @@ SPEC.md is a short brief. These are the readings that the program takes, for the
 PROTOCOL.md gives each request's rules. These are the ones that a caller is least likely to expect.
 
 - Motions take no time. Only a presented bundle's timeout does, and that follows the server's date and
-  time, so it runs on while the server is stopped.
+  time, so it runs on while the server is stopped. A running server saves a timeout within a second,
+  if its disk works, and setting the clock back can't undo it after that.
 - A command is timed when it gets its turn at the machine. One that gets it at or after a bundle's
   deadline finds the bundle retracted, even if the PRESENT hasn't been answered yet.
 - If a LOAD or a new COUNT could be refused for several reasons, no_power comes first, and then jammed.

@@ -175,6 +175,27 @@ test "a bundle is retracted at its deadline, which a repeat doesn't extend" {
   })
 }
 
+test "a request finds an overdue bundle retracted, even if it comes before the timer does" {
+  with_loaded_machine(() => {
+    _ = send(count(1, 50) + present(1, 30_000))
+    move_clock(30s)
+    expect send(each(order(1), take_bundle(1))) == "order 1 for 50 uncollected 50x1"
+  })
+}
+
+test "a timeout that a full disk holds up is saved once there's room" {
+  with_loaded_machine(() => {
+    _ = send(count(1, 50) + present(1, 1000))
+    set_disk_fault(:full)
+    wait(5s)
+    expect send(take_bundle(1) + order(1)) == "refused: not_saved\nrefused: not_saved"
+    set_disk_fault(:ok)
+    wait(10s)
+    move_clock(-1h)
+    expect send(take_bundle(1)) == "order 1 for 50 uncollected 50x1"
+  })
+}
+
 test "an uncollected bundle doesn't hold up the next order" {
   with_loaded_machine(() => {
     _ = send(count(1, 50) + present(1, 1000))

@@ -1,7 +1,8 @@
-// Handles one connection. A command gets its reply only once it's on disk, and a query sees only
-// what's on disk.
+// Handles each connection, and times presented bundles. A command gets its reply only once it's on
+// disk, and a query sees only what's on disk.
 import error
 import net
+import tasks
 import server/listener
 import server/rules
 import server/saved_state
@@ -45,15 +46,11 @@ fn respond(header: protocol.Header, payload: [u8]) -> Reply? {
   }
 }
 
-// Only a request can see the machine, so retracting an overdue bundle before each one has the
-// effect of a timer.
+// A request doesn't wait for the timer. It retracts an overdue bundle first.
 fn run(request: Request) -> Reply? {
   match request {
     :query(query) => {
-      if database.state().machine.is_overdue(Clock.now()) {
-        database.change(rules.no_caller(), (state, tx) => retract_uncollected(edit state, edit tx))
-      }
-
+      enforce_deadline()
       database.state().answer(query)
     }
     :command(command) => run_command(command)
@@ -77,6 +74,21 @@ fn take_turn(edit state: State, edit tx: saved_state.Tx, command: Command) -> Tu
   if not state.machine.is_overdue(now) { return :ran(state.run(command, now)) }
   retract_uncollected(edit state, edit tx)
   :retracted_first
+}
+
+// ## Timeouts
+
+// Saves a timeout even if nobody asks about it, so that setting the clock back can't undo it.
+pub fn run_timer() {
+  while tasks.sleep(1s) is :woke {
+    enforce_deadline() catch failure { Log.line("can't save a timeout: {failure}") }
+  }
+}
+
+fn enforce_deadline() {
+  if database.state().machine.is_overdue(Clock.now()) {
+    database.change(rules.no_caller(), (state, tx) => retract_uncollected(edit state, edit tx))
+  }
 }
 
 fn retract_uncollected(edit state: State, edit tx: saved_state.Tx) {
