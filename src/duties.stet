@@ -62,6 +62,30 @@ pub spec fn stops_only_when_told(command: Command, before: Machine, after: Machi
     and (command is :load(_) or loses_no_notes(before, after))
 }
 
+// A stopped machine stays stopped until the command that puts it right, and armed faults stay
+// armed. Apart from the commands that are for that purpose, only a motion changes either.
+pub spec fn leaves_the_rest_alone(command: Command, before: Machine, after: Machine) -> Bool {
+  is_running = before.has_power and not before.is_jammed
+  if is_running and command is :count(_, _) | :present(_, _) | :retract(_) { return true }
+  (command is :clear_jam or after.is_jammed == before.is_jammed)
+    and (command is :cut_power | :restore_power or after.has_power == before.has_power)
+    and (command is :inject(_) | :disarm or after.faults.armed == before.faults.armed)
+}
+
+// An overdue bundle is retracted, and it takes an armed fault for that to go wrong. Without an
+// overdue bundle, nothing happens.
+pub spec fn times_out(now: Moment, before: Machine, after: Machine) -> Bool {
+  if before.latest is some(order)
+      and order.fate is :presented
+      and before.collect_by is some(deadline)
+      and now >= deadline {
+    reaches(before, after, order.id, :uncollected)
+      and (not before.faults.armed.is_empty() or (after.has_power and not after.is_jammed))
+  } else {
+    after == before
+  }
+}
+
 pub spec fn loses_no_notes(before: Machine, after: Machine) -> Bool {
   every slot in 0..4 {
     after.cassettes[slot].count_in(:uncertain) == before.cassettes[slot].count_in(:uncertain)

@@ -51,6 +51,10 @@ pub fn State.run(edit self, command: Command, now: Moment) -> Reply? {
   claim if succeeds { duties.is_carried_out(command, now, old self, self) }
   claim if succeeds { duties.stops_only_when_told(command, old @machine, @machine) }
   claim if succeeds {
+    duties.leaves_the_rest_alone(command, old @machine, @machine)
+  }
+
+  claim if succeeds {
     match result {
       some(reply) => duties.is_true_reply(reply, command, self)
       none => (old @machine).has_power and not @machine.has_power and command is not :cut_power
@@ -74,6 +78,10 @@ fn State.apply(edit self, command: Command, now: Moment) {
   claim if succeeds { promises.deadlines_are_kept(old @machine, @machine, now) }
   claim if succeeds { duties.is_carried_out(command, now, old self, self) }
   claim if succeeds { duties.stops_only_when_told(command, old @machine, @machine) }
+  claim if succeeds {
+    duties.leaves_the_rest_alone(command, old @machine, @machine)
+  }
+
   claim if duties.refusal_for(command, old self) is some(reason) {
     fails reason and identical(self, old self)
   } else {
@@ -97,6 +105,7 @@ fn State.apply(edit self, command: Command, now: Moment) {
 pub fn State.retract_if_overdue(edit self, now: Moment) {
   claim promises.are_all_kept(old self, self)
   claim promises.deadlines_are_kept(old @machine, @machine, now)
+  claim duties.times_out(now, old @machine, @machine)
 
   @machine.retract_if_overdue(now)
 }
