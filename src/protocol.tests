@@ -1,4 +1,7 @@
 import ./client { from_hex }
+import ./faults { Injection }
+import ./money { Amount, NotesBySlot }
+import ./requests { Request }
 import ./state { State }
 
 // Runs one frame, and returns the reply's.
@@ -18,6 +21,44 @@ test "the example in PROTOCOL.md" {
   expect exchange(edit state, from_hex("BD 02 000C 0000000000000007 00000078"))
     == from_hex("BD A2 0029 0000000000000007 00000078 01 00000001")
       + from_hex("00000032 0002 00000014 0001 00000000 0000 00000000 0000")
+}
+
+test "each request is read as it was sent, over the whole range of its fields" (
+  id: u64,
+  amount: Amount,
+  timeout_ms: u32,
+  cycle: u32,
+  notes: NotesBySlot,
+  injection: Injection,
+) {
+  requests: List<Request> = [
+    :command(:load(notes)),
+    :command(:count(id, amount)),
+    :command(:present(id, if timeout_ms > 0 { Duration.from_ms(timeout_ms) } else { none })),
+    :command(:inject(injection)),
+    :query(:counters(if cycle > 0 { cycle } else { none })),
+  ]
+
+  for request in requests {
+    sent = client.frame_for(request)
+    header = parse_header(sent[..header_size]) else panic("a bad header")
+    expect parse_request(header, sent[header_size..]) == request
+  }
+}
+
+// The client's words leave out empty slots, and the generated runs only use small numbers.
+test "the bytes of COUNTERS and SENSORS, with large numbers and an empty cassette" {
+  var state = State()
+  _ = exchange(edit state, client.load([(0, 0), (0xF1E2_D3C4, 0xFEDC), (20, 0), (5, 49)]))
+  _ = exchange(edit state, client.count(0xF0E1_D2C3_B4A5_9687, 0xF1E2_D3C4 + 10))
+  expect exchange(edit state, client.counters())
+    == from_hex("BD A1 0054 00000001")
+      + from_hex("00000000 0000  0000 0000 0000 0000 0000 0000 0000")
+      + from_hex("F1E2D3C4 FEDC  FEDB 0001 0000 0000 0000 0000 0000")
+      + from_hex("00000014 0000  0000 0000 0000 0000 0000 0000 0000")
+      + from_hex("00000005 0031  002F 0002 0000 0000 0000 0000 0000")
+  expect exchange(edit state, client.inject("jam"))
+    == from_hex("BD A0 0012  00 00 01 00  00 02 00 01  01 F0E1D2C3B4A59687  01")
 }
 
 test "any payload is either refused or run" (frames: List<(RequestKind, [u8; 24])>) {
