@@ -1,6 +1,7 @@
 # The protocol
 A caller sends requests over TCP, and gets one reply for each, in order. It may send several without
-waiting. All connections share one machine, and closing one doesn't affect it.
+waiting, and their replies may then come together, after the last has run. All connections share one
+machine, and closing one doesn't affect it.
 
 ## Frames
 Requests and replies have the same frame. Every number is unsigned and big-endian.
@@ -14,7 +15,9 @@ Requests and replies have the same frame. Every number is unsigned and big-endia
 
 Money is a whole number in any one unit that you choose, such as euros or cents.
 
-The server closes a connection that's silent for an hour, or takes over 30 seconds to send a frame.
+The server closes a connection that's silent for an hour, takes over 30 seconds to send a frame, or
+lets replies back up for a minute by not reading them. One that begins as HTTP, TLS or STUN does is
+closed with no reply, since a web page could have opened it.
 
 ## Requests
 | Code | Request | Payload | Reply |
@@ -144,7 +147,7 @@ One u8, the reason. A refused request has no effect, except that `not_saved` may
 |-|-|-|
 | 1 | bad_frame | The marker, the code or the size is wrong. The server then closes the connection. |
 | 2 | bad_value | A field is out of range. |
-| 3 | not_saved | The server's own disk or memory failed, so the outcome is unknown. |
+| 3 | not_saved | The server's own disk or memory failed, or it's shutting down, so the outcome is unknown. A query gets this too, if it finds a timeout that can't be saved. |
 | 4 | unknown_cycle | That cycle hasn't begun. |
 | 5 | unknown_order | No order has that id. |
 | 6 | conflict | That id was used for another amount. |

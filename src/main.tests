@@ -532,6 +532,38 @@ test "a frame may arrive a byte at a time" {
   })
 }
 
+test "a connection that begins as HTTP does is closed with no reply" {
+  with_server(() => {
+    reply = write_bytes("browser", concat(["POST / HTTP/1.1\r\n\r\n", load([(50, 1)])]), 1s)
+    expect reply.bytes() == "" and reply.is_closed()
+    expect send(counters()) == "cycle 0"
+  })
+}
+
+fn is_open(connection: Str) -> Bool { not write_bytes(connection, [], 100ms).is_closed() }
+
+test "a frame has 30 seconds to arrive, however it's split" {
+  with_server(() => {
+    request = counters()
+    expect send(request[..1]) == ""
+    wait(25s)
+    expect send(request[1..each(2, 4, 7)]) == ""
+    expect is_open("host")
+    wait(6s)
+    expect not is_open("host")
+  })
+}
+
+test "a connection may be silent for an hour" {
+  with_server(() => {
+    _ = send(each([], counters()))
+    wait(59m)
+    expect is_open("host")
+    wait(4m)
+    expect not is_open("host")
+  })
+}
+
 // ## The server's own failures
 
 test "a confirmed load survives the server's crash" {
@@ -573,6 +605,17 @@ test "a repeat isn't answered until the order that it repeats is on disk" {
   })
 }
 
+test "a refusal isn't sent until the order that causes it is on disk" {
+  with_loaded_machine(() => {
+    set_disk_fault(:slow(5s))
+    expect send(count(1, 100)) == ""
+    (request, reason) = each((count(1, 50), "conflict"), (count(2, 50), "busy"))
+    expect send(request, "impatient") == ""
+    wait(20s)
+    expect send([], "impatient") == "refused: {reason}"
+  })
+}
+
 test "old orders, armed faults and a stopped machine survive the server's crash" {
   with_loaded_machine(() => {
     _ = send(count(1, 50) + present(1) + take_bundle(1) + inject("jam") + count(2, 20))
@@ -590,6 +633,20 @@ test "a command that can't be saved isn't confirmed" {
     set_disk_fault(:full)
     expect send(load([(50, 10)])) == "refused: not_saved"
     expect send(counters()) == "cycle 0"
+  })
+}
+
+test "a command that a shutdown cuts short is refused as not saved, though it may have been" {
+  with_loaded_machine(() => {
+    set_disk_fault(:slow(1500ms))
+    _ = send(count(1, 50) + present(1) + take_bundle(1))
+    send_sigterm()
+    expect send([])
+      == "order 1 for 50 stacked 50x1\norder 1 for 50 presented 50x1\nrefused: not_saved"
+    set_disk_fault(:ok)
+    start([])
+    expect send(order(1), "after") == "order 1 for 50 taken 50x1"
+    expect send(counters(), "after") == "cycle 1; 50x10: cassette 9 customer 1; 20x10: cassette 10"
   })
 }
 
