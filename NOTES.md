@@ -12,6 +12,15 @@ SPEC.md is a short brief. These are the readings that the program takes, for the
 - **Is stopping the server a power loss?** No. It's like a dropped link, and the machine is as it was
   when the server is back. Power losses are injected.
 - **Who may call?** Anyone who can reach the port, since it's a test rig and holds no real money.
+- **Should a timeout follow the date, or the time that has really passed?** The date, so that it runs
+  on through a restart. Setting the clock back an hour while a bundle waits gives the customer another
+  hour, and setting it forward retracts the bundle early. The alternative is a steady clock while the
+  server runs, but then a tester couldn't skip a timeout by moving the date.
+- **Should the history have a limit?** It has none. Every order and cycle stays in memory, at about 30
+  bytes an order. Once three quarters of the memory limit is used, LOAD and new COUNTs get not_saved.
+  The alternatives are to keep the history on disk, or to forget old ids, which could then pay twice.
+- **What follows cycle 4,294,967,295?** Nothing. The protocol has no refusal for it, so that LOAD would
+  close its connection and change nothing. All the cycles before it would have to fit in memory first.
 
 ## Rules that must always hold
 1. A bundle that's presented totals exactly the amount that was asked for.
