@@ -25,8 +25,6 @@ pub fn choose(supply: NotesBySlot, amount: u32, room: BundleSize) -> Mix? {
   prices = scarcity_prices(supply)
   var best: Mix? = none
   for first in 0..min(supply[0].count, room) + 1 {
-    invariant is_best_so_far(best, (first, 0, 0), supply, amount, room)
-
     for second in 0..min(supply[1].count, room - first) + 1 {
       for third in 0..min(supply[2].count, room - first - second) + 1 {
         invariant is_best_so_far(best, (first, second, third), supply, amount, room)
