@@ -1,11 +1,14 @@
 # Notes
 
 ## Open questions
-SPEC.md is a short brief. These are the readings that the program takes, for the owner to confirm.
+None.
+
+## Settled questions
+SPEC.md is a short brief. The owner has accepted these eight readings of it.
 
 - **What is a "permitted" mix?** At most 50 notes, from four cassettes, with no more from a cassette
   than it holds.
-- **What is "scarce"?** A note costs one over the number of its denomination that are left, and the
+- **What is "scarce"?** A note costs one over the number of its denomination that are free, and the
   cheapest mix wins.
 - **Is a retracted or failed order tried again when it's repeated?** No. An order gets one attempt,
   and a new attempt needs a new id.
@@ -14,33 +17,47 @@ SPEC.md is a short brief. These are the readings that the program takes, for the
 - **Who may call?** Anyone who can reach the port, since it's a test rig and holds no real money.
 - **Should a timeout follow the date, or the time that has really passed?** The date, so that it runs
   on through a restart. Setting the clock back an hour while a bundle waits gives the customer another
-  hour, and setting it forward retracts the bundle early. The alternative is a steady clock while the
-  server runs, but then a tester couldn't skip a timeout by moving the date.
+  hour, and setting it forward retracts the bundle early. A reservation's lifetime works the same way.
 - **Should the history have a limit?** It has none. Every order and cycle stays in memory, at about 30
-  bytes an order. Once three quarters of the memory limit is used, LOAD and new COUNTs get not_saved.
-  The alternatives are to keep the history on disk, or to forget old ids, which could then pay twice.
+  bytes an order. Once three quarters of the memory limit is used, LOAD and new orders get not_saved.
 - **What follows cycle 4,294,967,295?** Nothing. The protocol has no refusal for it, so that LOAD would
   close its connection and change nothing. All the cycles before it would have to fit in memory first.
 
 ## Rules that must always hold
 1. A bundle that's presented totals exactly the amount that was asked for.
-2. Repeating an order never pays twice, even after a jam, a power loss or a restart of the server.
+2. However an order began, repeating it never pays twice, even after a jam, a power loss or a restart
+   of the server.
 3. Every note that was loaded is in one known place, or is counted as uncertain.
-4. An amount is refused as unpayable only when no permitted mix makes it.
+4. An amount is refused as unpayable only when no permitted mix makes it, held notes included.
 5. An order's fate can be trusted. One that has ended never changes, and one that says the customer
    got nothing left no notes within the customer's reach.
-6. A scarce denomination is spared whenever a cheaper mix makes the amount.
+6. Whenever a mix is chosen, a scarce denomination is spared if a cheaper mix of the free notes makes
+   the amount. A reserved order is counted with the mix that it holds.
+7. Each reservation holds a permitted mix that totals its amount. Those notes are in the cassettes,
+   none is held twice, and no other order is given one.
+8. Unless a fault strikes or the cassettes are exchanged, a reserved order that's counted in time gets
+   its notes, whatever orders came between.
 
 ## Other rules
 PROTOCOL.md gives each request's rules. These are the ones that a caller is least likely to expect.
 
-- Motions take no time. Only a presented bundle's timeout does, and that follows the server's date and
-  time, so it runs on while the server is stopped. A running server saves a timeout within a second,
-  if its disk works, and setting the clock back can't undo it after that.
+- Motions take no time. Only a presented bundle's timeout and a reservation's lifetime do. They follow
+  the server's date and time, so they run on while the server is stopped or the power is off. A running
+  server saves a timeout or an expiry within a second, if its disk works, and setting the clock back
+  can't undo it after that.
 - A command is timed when it gets its turn at the machine. One that gets it at or after a bundle's
-  deadline finds the bundle retracted, even if the PRESENT hasn't been answered yet.
-- If a LOAD or a new COUNT could be refused for several reasons, no_power comes first, and then jammed.
-- A COUNT that's refused as busy, jammed or without power isn't recorded, so its id can be sent again.
+  deadline finds the bundle retracted, even if the PRESENT hasn't been answered yet. Likewise, it finds
+  a reservation expired.
+- If a LOAD, a COUNT or a RESERVE could be refused for several reasons, no_power comes first, then
+  jammed, then busy or too_many_reservations, and notes_held last.
+- A new order that's refused isn't recorded, so its id can be sent again. If a reserved order's COUNT
+  is refused, the reservation stands.
+- A reserved order isn't open. It doesn't hold up LOAD or other orders, it outlasts jams, power losses
+  and restarts, and RETRACT cancels it even on a stopped machine.
+- Faults and LOAD take no heed of holds. Afterward, older reservations are served first, so a reserved
+  order's bundle can change, or it can end as broken. Its age and its deadline never change.
+- An order that ends without being counted keeps the bundle and the cycle that it last had.
+- Repeating RESERVE doesn't lengthen a lifetime.
 - A power loss that strikes a request closes its connection with no reply.
 - A bundle that's at the shutter, or on its way there or back, becomes uncertain if the machine stops.
 - Uncertain notes are never found again. They stay in their cycle's counters.
