@@ -30,6 +30,10 @@ pub fn count(id: u64, amount: u32) -> List<u8> {
   frame(0x02, concat([id.be_bytes(), amount.be_bytes()]))
 }
 
+pub fn reserve(id: u64, amount: u32, lifetime_ms: u32 = 0) -> List<u8> {
+  frame(0x06, concat([id.be_bytes(), amount.be_bytes(), lifetime_ms.be_bytes()]))
+}
+
 pub fn present(id: u64, timeout_ms: u32 = 0) -> List<u8> {
   frame(0x03, concat([id.be_bytes(), timeout_ms.be_bytes()]))
 }
@@ -63,10 +67,14 @@ pub fn order(id: u64) -> List<u8> { frame(0x22, id.be_bytes()) }
 
 pub fn counters(cycle: u32 = 0) -> List<u8> { frame(0x21, cycle.be_bytes()) }
 
+pub fn reservations() -> List<u8> { frame(0x23, []) }
+
 pub fn frame_for(request: Request) -> List<u8> {
   match request {
     :command(:load(slots)) => load(slots.map(each => (u32(each.denomination), u16(each.count))))
     :command(:count(id, amount)) => count(id, u32(amount))
+    :command(:reserve(id, amount, lifetime)) =>
+      reserve(id, u32(amount), u32((lifetime else 0s).ms()))
     :command(:present(id, timeout)) => present(id, u32((timeout else 0s).ms()))
     :command(:retract(id)) => retract(id)
     :command(:clear_jam) => clear_jam()
@@ -77,6 +85,7 @@ pub fn frame_for(request: Request) -> List<u8> {
     :command(:restore_power) => restore_power()
     :query(:sensors) => sensors()
     :query(:order(id)) => order(id)
+    :query(:reservations) => reservations()
     :query(:counters(cycle)) => counters(cycle else 0)
   }
 }
@@ -98,6 +107,7 @@ pub fn describe(replies: [u8]) -> Text {
       0xA0 => describe_sensors(edit fields)
       0xA1 => describe_counters(edit fields)
       0xA2 => describe_order(edit fields)
+      0xA3 => describe_reservations(edit fields)
       0xEE => "refused: {refusals[fields.u8() - 1]}"
       else => panic("a reply has an unknown code")
     })
@@ -110,7 +120,7 @@ pub fn describe(replies: [u8]) -> Text {
 
 const refusals: List<Text> = [
   "bad_frame", "bad_value", "not_saved", "unknown_cycle", "unknown_order", "conflict", "busy",
-  "too_many_faults", "jammed", "no_power",
+  "too_many_faults", "jammed", "no_power", "too_many_reservations", "notes_held",
 ]
 
 // Lists the flags that are set, and has a digit for each slot's level, as in "stacker levels 2100".
@@ -152,7 +162,7 @@ fn describe_counters(edit fields: Cursor) -> Text {
 
 const fates: List<Text> = [
   "stacked", "presented", "taken", "canceled", "retracted", "uncollected", "unpayable", "ran_out",
-  "jammed", "power_lost", "uncertain",
+  "jammed", "power_lost", "uncertain", "reserved",
 ]
 
 // As in "order 7 for 120 stacked 50x2 20x1". The cycle is left out if it's 1.
@@ -166,4 +176,13 @@ fn describe_order(edit fields: Cursor) -> Text {
   }
 
   if cycle == 1 { text } else { "{text} in cycle {cycle}" }
+}
+
+// As in "free 1 5 0 0; ids 7 9".
+fn describe_reservations(edit fields: Cursor) -> Text {
+  var text = "free"
+  for _ in 0..4 { text.add(" {fields.be16()}") }
+  text.add("; ids")
+  for _ in 0..fields.u8() { text.add(" {fields.be64()}") }
+  text
 }

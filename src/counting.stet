@@ -4,13 +4,21 @@ import ./faults { Faults }
 import ./mix { BundleSize, Mix, is_best, is_payable, is_permitted, max_bundle_size }
 import ./money { Amount, slot_count }
 import ./order { Fate }
+import ./reservations { Held, free_notes }
 
-// Returns the order's fate.
-pub fn stack(edit cassettes: Cassettes, edit faults: Faults, amount: Amount) -> Fate {
+// Begins with `first_plan`, and never plans on a note that's held. Returns the order's fate.
+pub fn stack(
+  edit cassettes: Cassettes,
+  edit faults: Faults,
+  amount: Amount,
+  first_plan: Mix,
+  held: Held,
+) -> Fate {
   require is_clear(cassettes, :stacker)
+  proved require completes(first_plan, cassettes, amount, held)
   claim never panics
   claim terminates
-  claim result is :stacked | :unpayable | :ran_out | :jammed | :power_lost
+  claim result is :stacked | :ran_out | :jammed | :power_lost
   claim keeps_notes_inside(old cassettes, cassettes)
   claim only_move_onward(old cassettes, cassettes)
 
@@ -19,26 +27,20 @@ pub fn stack(edit cassettes: Cassettes, edit faults: Faults, amount: Amount) -> 
     value_in(cassettes, :stacker) == amount and stacked_count(cassettes) <= max_bundle_size
   }
 
-  // **Refusals.** An order only fails for want of notes if no mix of those that are left makes it.
-  claim (result is :unpayable) == not can_pay(old cassettes, amount)
-  claim if result is :unpayable | :ran_out {
-    not can_pay(cassettes, amount) and is_clear(cassettes, :stacker)
+  // **Running out.** An order only fails for want of notes if no mix of the free ones makes it.
+  claim if result is :ran_out {
+    not can_pay_from_free(cassettes, amount, held) and is_clear(cassettes, :stacker)
   }
 
-  // A refusal wastes no notes, and it takes a fault to fail an order that could be paid.
-  claim if result is :unpayable { cassettes == old cassettes }
-  claim if (old faults).armed.is_empty() { result is :stacked | :unpayable }
-
-  // **Scarce notes.** Without a fault, it picks the best mix and nothing else.
-  claim if (old faults).armed.is_empty() and result is :stacked {
-    picked_best_mix(old cassettes, cassettes, amount)
+  // Without a fault, it picks the first plan and nothing else.
+  claim if (old faults).armed.is_empty() {
+    result is :stacked and is_picking(first_plan, [0, 0, 0, 0], old cassettes, cassettes)
   }
 
-  var plan = plan_rest(cassettes, amount) else return :unpayable
-  spec first_plan = plan
+  var plan = first_plan
   while plan.find_where(count => count > 0) is some(slot) {
     decreases cassettes.sum(each => each.count_in(:cassette))
-    invariant completes(plan, cassettes, amount)
+    invariant completes(plan, cassettes, amount, held)
     invariant keeps_notes_inside(old cassettes, cassettes)
     invariant only_move_onward(old cassettes, cassettes)
     invariant if (old faults).armed.is_empty() {
@@ -63,11 +65,13 @@ pub fn stack(edit cassettes: Cassettes, edit faults: Faults, amount: Amount) -> 
     }
 
     // A pick can only spoil the plan by leaving its own cassette short, and that takes a fault.
-    is_short = cassette.count_in(:cassette) < plan[slot]
-    prove is_short or completes(plan, cassettes, amount) by { cases slot }
+    is_short = free_notes(cassettes, held)[slot].count < plan[slot]
+    prove is_short or completes(plan, cassettes, amount, held) by { cases slot }
     prove if is_short { fault is not none }
     prove fits(cassettes, amount) by { cases slot }
-    if is_short { plan = replan(edit cassettes, amount) else return :ran_out }
+    if is_short {
+      plan = replan(edit cassettes, amount, held) else return :ran_out
+    }
   }
 
   :stacked
@@ -75,42 +79,44 @@ pub fn stack(edit cassettes: Cassettes, edit faults: Faults, amount: Amount) -> 
 
 // Notes can't be taken back out of the stacker. So if those that are in it can't be made up to the
 // amount, they're all discarded, in case a different mix still can.
-fn replan(edit cassettes: Cassettes, amount: Amount) -> Mix? {
+fn replan(edit cassettes: Cassettes, amount: Amount, held: Held) -> Mix? {
   proved require fits(cassettes, amount)
   claim never panics
   claim notes_in(cassettes, :cassette) == notes_in(old cassettes, :cassette)
   claim if result is some(plan) {
-    completes(plan, cassettes, amount)
+    completes(plan, cassettes, amount, held)
   } else {
-    not can_pay(cassettes, amount) and is_clear(cassettes, :stacker)
+    not can_pay_from_free(cassettes, amount, held) and is_clear(cassettes, :stacker)
   }
 
   claim keeps_notes_inside(old cassettes, cassettes)
   claim only_move_onward(old cassettes, cassettes)
 
-  if plan_rest(cassettes, amount) is some(plan) { return plan }
+  if plan_rest(cassettes, amount, held) is some(plan) { return plan }
   move_all(edit cassettes, :stacker, :reject_bin)
-  plan_rest(cassettes, amount)
+  plan_rest(cassettes, amount, held)
 }
 
 // Chooses the notes to add to those in the stacker.
-fn plan_rest(cassettes: Cassettes, amount: Amount) -> Mix? {
+fn plan_rest(cassettes: Cassettes, amount: Amount, held: Held) -> Mix? {
   proved require fits(cassettes, amount)
-  claim if result is some(plan) { completes(plan, cassettes, amount) }
+  claim if result is some(plan) { completes(plan, cassettes, amount, held) }
   claim if result is some(plan) {
     is_best(
       plan,
-      notes_in(cassettes, :cassette),
+      free_notes(cassettes, held),
       amount - value_in(cassettes, :stacker),
       max_bundle_size - stacked_count(cassettes),
     )
   }
 
-  claim if is_clear(cassettes, :stacker) { (result is not none) == can_pay(cassettes, amount) }
+  claim if is_clear(cassettes, :stacker) {
+    (result is not none) == can_pay_from_free(cassettes, amount, held)
+  }
 
   rest = amount - value_in(cassettes, :stacker)
   room = max_bundle_size - stacked_count(cassettes)
-  mix.choose(notes_in(cassettes, :cassette), u32(rest), room)
+  mix.choose(free_notes(cassettes, held), u32(rest), room)
 }
 
 fn stacked_count(cassettes: Cassettes) -> Int { cassettes.sum(each => each.count_in(:stacker)) }
@@ -119,6 +125,10 @@ fn stacked_count(cassettes: Cassettes) -> Int { cassettes.sum(each => each.count
 
 pub spec fn can_pay(cassettes: Cassettes, amount: Amount) -> Bool {
   is_payable(notes_in(cassettes, :cassette), amount, 50)
+}
+
+pub spec fn can_pay_from_free(cassettes: Cassettes, amount: Amount, held: Held) -> Bool {
+  is_payable(free_notes(cassettes, held), amount, 50)
 }
 
 // The best mix for the amount has gone from the cassettes to the stacker, and no other note has.
@@ -145,10 +155,10 @@ spec fn fits(cassettes: Cassettes, amount: Amount) -> Bool {
   value_in(cassettes, :stacker) <= amount and stacked_count(cassettes) <= max_bundle_size
 }
 
-spec fn completes(plan: Mix, cassettes: Cassettes, amount: Amount) -> Bool {
+spec fn completes(plan: Mix, cassettes: Cassettes, amount: Amount, held: Held) -> Bool {
   rest = amount - value_in(cassettes, :stacker)
   room = max_bundle_size - stacked_count(cassettes)
-  is_permitted(plan, notes_in(cassettes, :cassette), rest, room)
+  is_permitted(plan, free_notes(cassettes, held), rest, room)
 }
 
 spec fn keeps_notes_inside(before: Cassettes, after: Cassettes) -> Bool {

@@ -32,6 +32,8 @@ pub spec fn is_carried_out(command: Command, now: Moment, before: State, after: 
       machine.cycle == was.cycle + 1 and notes_in(machine.cassettes, :cassette) == notes
     :count(id, amount) if before.recorded(id) is none =>
       machine.latest is some(order) and order.id == id and order.amount == amount
+    :reserve(id, amount, _) if before.recorded(id) is none =>
+      after.recorded(id) is some(order) and order.id == id and order.amount == amount
     :present(id, timeout) if is_at(was, id, :stacked) => reaches(was, machine, id, :presented)
       and if timeout is some(wait) {
         machine.collect_by == now + wait
@@ -43,7 +45,8 @@ pub spec fn is_carried_out(command: Command, now: Moment, before: State, after: 
     :retract(id) if is_at(was, id, :presented) => reaches(was, machine, id, :retracted)
 
     // A repeat, or a request for an order that isn't at that step, moves nothing.
-    :count(_, _) | :present(_, _) | :take_bundle(_) | :retract(_) => machine == was
+    :count(_, _) | :reserve(_, _, _) | :present(_, _) | :take_bundle(_) | :retract(_) =>
+      machine == was
 
     :inject(injection) =>
       machine.faults.armed == was.faults.armed + [injection] and machine.latest == was.latest

@@ -4,10 +4,14 @@ import ./cassette { Cassette, Cassettes, is_clear, move_all, notes_in, only_move
 import ./counting
 import ./duties
 import ./faults { Faults, Injection, Motion }
+import ./mix { Mix, max_bundle_size }
 import ./money { Amount, Notes, NotesBySlot, by_slot, slot_count }
 import ./order { Fate, Order, OrderId }
 import ./promises
 import ./refusal { Refusal }
+import ./reservations {
+  Reservation, Reservations, bundle_of, free_notes, held_by, max_reservations,
+}
 
 pub type Machine {
   // A cycle lasts from one load of cassettes to the next. In cycle 0 there are none yet.
@@ -18,6 +22,7 @@ pub type Machine {
   pub readonly faults: Faults = Faults(),
   pub readonly is_jammed: Bool = false,
   pub readonly has_power: Bool = true,
+  pub readonly reservations: Reservations = Map(),
 }
   // The shutter has exactly the amount of the order that's presented, and otherwise nothing.
   claim if @latest is some(order) and order.fate is :presented {
@@ -52,9 +57,15 @@ pub fn Machine.open_order(self) -> Order? {
   if @latest is some(order) and order.fate.is_open { order } else { none }
 }
 
-fn Machine.check_idle(self) {
+pub fn Machine.free_notes(self) -> NotesBySlot { free_notes(@cassettes, held_by(@reservations)) }
+
+fn Machine.check_running(self) {
   if not @has_power { fail Refusal.no_power }
   if @is_jammed { fail Refusal.jammed }
+}
+
+fn Machine.check_idle(self) {
+  @check_running()
   if @open_order() is not none { fail Refusal.busy }
 }
 
@@ -65,6 +76,14 @@ pub fn Machine.load(edit self, notes: NotesBySlot) {
   @cassettes = by_slot(slot => Cassette(notes[slot]))
 }
 
+// Returns the cheapest mix of the free notes for a new order, or none if it's unpayable.
+fn Machine.choose_mix(self, amount: Amount) -> Mix? {
+  if mix.choose(@free_notes(), u32(amount), max_bundle_size) is some(chosen) { return chosen }
+  if @reservations.is_empty() { return none }
+  _ = try mix.choose(notes_in(@cassettes, :cassette), u32(amount), max_bundle_size)
+  fail Refusal.notes_held
+}
+
 // Begins a new order, which becomes the latest.
 pub fn Machine.count(edit self, id: OrderId, amount: Amount) {
   claim never panics
@@ -72,11 +91,34 @@ pub fn Machine.count(edit self, id: OrderId, amount: Amount) {
   claim value_in(@cassettes, :customer) == value_in(old @cassettes, :customer)
 
   @check_idle()
-  fate = counting.stack(edit @cassettes, edit @faults, amount)
+  fate: Fate = match @choose_mix(amount) {
+    some(plan) =>
+      counting.stack(edit @cassettes, edit @faults, amount, plan, held_by(@reservations))
+    none => :unpayable
+  }
+
   @is_jammed = fate is :jammed
   @has_power = fate is not :power_lost
   bundle = notes_in(@cassettes, :stacker)
   @latest = Order { id, amount, fate, cycle: @cycle, bundle }
+}
+
+// ## Reservations
+
+// Holds notes for a new order. If it's unpayable, the machine doesn't keep it, but returns it.
+pub fn Machine.reserve(edit self, id: OrderId, amount: Amount) -> Order? {
+  @check_running()
+  if @reservations.size == max_reservations { fail Refusal.too_many_reservations }
+  chosen = @choose_mix(amount) else return Order {
+    id,
+    amount,
+    fate: :unpayable,
+    cycle: @cycle,
+    bundle: bundle_of([0, 0, 0, 0], @cassettes),
+  }
+
+  @reservations[id] = Reservation { amount, cycle: @cycle, bundle: bundle_of(chosen, @cassettes) }
+  none
 }
 
 // ## Moving the latest order's bundle

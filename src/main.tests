@@ -5,7 +5,7 @@ import server/scenarios {
 }
 import ./client {
   clear_jam, count, counters, cut_power, disarm, from_hex, inject, load, order, present,
-  restore_power, retract, send, sensors, take_bundle,
+  reservations, reserve, restore_power, retract, send, sensors, take_bundle,
 }
 import ./model { Model }
 import ./requests { Request }
@@ -509,6 +509,87 @@ test "an unknown or impossible fault is refused" {
   with_server(() => {
     fields = each("00 01", "05 01", "01 00", "01 04", "01 02", "02 03")
     expect send(from_hex("BD 11 0004 {fields} 0000")) == "refused: bad_value"
+  })
+}
+
+// ## Reserving
+
+test "a reservation holds notes in their cassette, while other orders are served" {
+  with_server(() => {
+    _ = send(load([(50, 3), (20, 5)]))
+    expect send(reserve(1, 100)) == "order 1 for 100 reserved 50x2"
+    expect send(reservations()) == "free 1 5 0 0; ids 1"
+    expect send(counters()) == "cycle 1; 50x3: cassette 3; 20x5: cassette 5"
+
+    expect send(count(2, 100)) == "order 2 for 100 stacked 20x5"
+    expect send(reserve(3, 50)) == "order 3 for 50 reserved 50x1"
+    expect send(reserve(4, 30)) == "order 4 for 30 unpayable"
+    _ = send(present(2))
+    expect send(take_bundle(2)) == "order 2 for 100 taken 20x5"
+    expect send(order(4)) == "order 4 for 30 unpayable"
+    expect send(reserve(1, 50)) == "refused: conflict"
+  })
+}
+
+test "an order that needs held notes is refused and not recorded, but it isn't unpayable" {
+  with_server(() => {
+    _ = send(load([(50, 2)]) + reserve(1, 100))
+    expect send(count(2, 50) + reserve(2, 50)) == "refused: notes_held\nrefused: notes_held"
+    expect send(order(2)) == "refused: unknown_order"
+    expect send(count(3, 150)) == "order 3 for 150 unpayable"
+    for request in [present(1), take_bundle(1)] {
+      expect send(request) == "order 1 for 100 reserved 50x2"
+    }
+  })
+}
+
+test "255 orders can be reserved" {
+  with_server(() => {
+    _ = send(load([(10, 300)]))
+    for id in 1..=255 { _ = send(reserve(u64(id), 10)) }
+    expect send(reserve(256, 10)) == "refused: too_many_reservations"
+    expect send(reserve(255, 10)) == "order 255 for 10 reserved 10x1"
+
+    // That comes before notes_held and being unpayable, and after no_power.
+    expect send(reserve(256, 460)) == "refused: too_many_reservations"
+    expect send(reserve(256, 5)) == "refused: too_many_reservations"
+    _ = send(cut_power())
+    expect send(reserve(256, 10)) == "refused: no_power"
+  })
+}
+
+test "notes_held comes after the other refusals" {
+  with_server(() => {
+    _ = send(load([(50, 2), (20, 1)]) + reserve(1, 100) + count(2, 20))
+    expect send(count(3, 50) + reserve(3, 50)) == "refused: busy\nrefused: notes_held"
+    _ = send(inject("jam", "present") + present(2))
+    expect send(count(3, 50) + reserve(3, 50)) == "refused: jammed\nrefused: jammed"
+    _ = send(cut_power())
+    expect send(count(3, 50) + reserve(3, 50)) == "refused: no_power\nrefused: no_power"
+    expect send(reserve(1, 100)) == "order 1 for 100 reserved 50x2"
+  })
+}
+
+test "a reservation of 0 is refused" {
+  with_loaded_machine(() => { expect send(reserve(1, 0)) == "refused: bad_value" })
+}
+
+test "of several orders at once for the last notes, one gets them" {
+  with_server(() => {
+    _ = send(load([(50, 2)]), "operator")
+    replies =
+      simulate(only: [], () => tasks.map_index(3, i => send(reserve(u64(i), 100), "host-{i}")))
+    expect replies.count(reply => reply.ends_with("reserved 50x2")) == 1
+    expect replies.count(reply => reply == "refused: notes_held") == 2
+  })
+}
+
+test "reservations keep their notes and their ages through the server's crash" {
+  with_loaded_machine(() => {
+    _ = send(reserve(9, 50) + reserve(2, 20) + reserve(5, 70))
+    power_loss()
+    start([])
+    expect send(reservations(), "after") == "free 8 8 0 0; ids 9 2 5"
   })
 }
 

@@ -39,7 +39,8 @@ pub fn Model.respond(edit self, request: Request) -> Text {
       if @is_off and not was_off and command is not :cut_power { return "" }
       match command {
         :load(_) => @answer(:counters(none))
-        :count(id, _) | :present(id, _) | :take_bundle(id) | :retract(id) => @answer(:order(id))
+        :count(id, _) | :reserve(id, _, _) | :present(id, _) | :take_bundle(id) | :retract(id) =>
+          @answer(:order(id))
         else => @answer(:sensors)
       }
     }
@@ -54,9 +55,9 @@ pub fn Model.wait(edit self, time: Duration) {
   }
 }
 
-// The sensors, every cycle and the next one, and the orders that the tests use.
+// The sensors, the reservations, every cycle and the next one, and the orders that the tests use.
 pub fn Model.all_queries(self) -> List<Query> {
-  var queries: List<Query> = [:sensors, :counters(none)]
+  var queries: List<Query> = [:sensors, :reservations, :counters(none)]
   for cycle in 1..=@earlier_cycles.size + 1 { queries.push(:counters(u32(cycle))) }
   for id in 1..=6 { queries.push(:order(u64(id))) }
   queries
@@ -92,11 +93,7 @@ fn Model.make(edit self, motion: Motion) -> Fault? {
 // The slots to pick from, in order, so that the stacker has the amount. The choice of a mix has its
 // own model in mix.tests, so this one borrows it.
 fn Model.plan(edit self, amount: Int) -> List<Int>? {
-  var supply: NotesBySlot = [Notes {}; 4]
-  for note in @notes.filter(note => note.place is :cassette) {
-    supply[note.slot] = Notes { denomination: note.value, count: supply[note.slot].count + 1 }
-  }
-
+  supply = supply_of(@free())
   stacked = @notes.filter(note => note.place is :stacker)
   rest = amount - stacked.sum(note => note.value)
   choice = mix.choose(supply, u32(rest), 50 - stacked.size)
@@ -106,6 +103,15 @@ fn Model.plan(edit self, amount: Int) -> List<Int>? {
 
   counts = try choice
   [0, 1, 2, 3].flat_map(slot => List.filled(counts[slot], slot))
+}
+
+fn supply_of(notes: [Note]) -> NotesBySlot {
+  var supply: NotesBySlot = [Notes {}; 4]
+  for note in notes {
+    supply[note.slot] = Notes { denomination: note.value, count: supply[note.slot].count + 1 }
+  }
+
+  supply
 }
 
 fn Model.stack(edit self, amount: Int) -> Fate {
@@ -126,7 +132,7 @@ fn Model.stack(edit self, amount: Int) -> Fate {
       _ = picks.remove(0)
     }
 
-    if picks.count(each => each == slot) > @count_in(slot, :cassette) {
+    if picks.count(each => each == slot) > @free().count(note => note.slot == slot) {
       if @plan(amount) is none { @sweep(:stacker, :reject_bin) }
       picks = @plan(amount) else return :ran_out
     }
@@ -161,14 +167,13 @@ fn Model.retract_presented(edit self, id: OrderId, fate: Fate) {
 
 fn Model.refusal(self, command: Command) -> Text? {
   match command {
-    :count(id, amount) if @orders.get(id) is some(known) => if known.amount == amount {
-      none
-    } else {
-      "conflict"
-    }
-    :load(_) | :count(_, _) if @is_off => "no_power"
-    :load(_) | :count(_, _) if @is_jammed => "jammed"
+    :count(id, amount) | :reserve(id, amount, _)
+      if @orders.get(id) is some(known) => if known.amount == amount { none } else { "conflict" }
+    :load(_) | :count(_, _) | :reserve(_, _, _) if @is_off => "no_power"
+    :load(_) | :count(_, _) | :reserve(_, _, _) if @is_jammed => "jammed"
     :load(_) | :count(_, _) if @open_id() is not none => "busy"
+    :reserve(_, _, _) if @reserved_ids().size == 255 => "too_many_reservations"
+    :count(_, amount) | :reserve(_, amount, _) if @needs_held_notes(amount) => "notes_held"
     :inject(_) if @armed.size == 255 => "too_many_faults"
     else => none
   }
@@ -181,6 +186,11 @@ fn Model.obey(edit self, command: Command) {
       fate = @stack(amount)
       bundle = @notes.filter(note => note.place is :stacker)
       @orders[id] = Order { amount, fate, cycle: @earlier_cycles.size, bundle }
+    }
+    :reserve(id, amount, _) => if not @orders.has(id) {
+      bundle = cheapest(@free(), amount)
+      fate: Fate = if bundle is none { :unpayable } else { :reserved }
+      @orders[id] = Order { amount, fate, cycle: @earlier_cycles.size, bundle: bundle else [] }
     }
     :present(id, timeout) => if @fate_of(id) is some(:stacked) {
       if @make(:present) is not none { return @lose_bundle(id) }
@@ -223,11 +233,43 @@ fn notes_of(cassettes: NotesBySlot) -> List<Note> {
   })
 }
 
+// ## Reservations
+
+// Oldest first, since that's the order in which their ids were recorded.
+fn Model.reserved_ids(self) -> List<OrderId> {
+  @orders.keys().filter(id => @fate_of(id) is some(:reserved))
+}
+
+fn Model.in_cassettes(self) -> List<Note> { @notes.filter(note => note.place is :cassette) }
+
+fn Model.free(self) -> List<Note> {
+  without(@in_cassettes(), @reserved_ids().flat_map(id => @orders[id].bundle))
+}
+
+fn without(notes: [Note], unwanted: [Note]) -> List<Note> {
+  var rest = copy notes
+  for note in unwanted {
+    if rest.find(note) is some(at) { _ = rest.remove(at) }
+  }
+
+  rest
+}
+
+fn cheapest(notes: [Note], amount: Int) -> List<Note>? {
+  counts = try mix.choose(supply_of(notes), u32(amount), 50)
+  [0, 1, 2, 3].flat_map(slot => copy notes.filter(note => note.slot == slot)[..counts[slot]])
+}
+
+fn Model.needs_held_notes(self, amount: Int) -> Bool {
+  cheapest(@free(), amount) is none and cheapest(@in_cassettes(), amount) is not none
+}
+
 // ## Queries
 
 fn Model.answer(self, query: Query) -> Text {
   match query {
     :sensors => @describe_sensors()
+    :reservations => @describe_reservations()
     :order(id) => describe_order(id, @orders.get(id) else return "refused: unknown_order")
     :counters(asked) => {
       cycles = @earlier_cycles + [@notes]
@@ -254,6 +296,14 @@ fn Model.describe_sensors(self) -> Text {
 
   if @open_id() is some(id) { text.add(" order {id}") }
   if not @armed.is_empty() { text.add(" armed {@armed.size}") }
+  text
+}
+
+fn Model.describe_reservations(self) -> Text {
+  var text = "free"
+  for notes in supply_of(@free()) { text.add(" {notes.count}") }
+  text.add("; ids")
+  for id in @reserved_ids() { text.add(" {id}") }
   text
 }
 

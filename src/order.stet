@@ -18,6 +18,7 @@ pub table Fate | code: u8 | is_open: Bool | place: Place {
   jammed       | 9        | false         | :stacker
   power_lost   | 10       | false         | :stacker
   uncertain    | 11       | false         | :uncertain
+  reserved     | 12       | false         | :cassette
 }
 
 pub fn Fate.can_become(self, next: Fate) -> Bool {
@@ -33,7 +34,8 @@ pub data Order {
   amount: Amount,
   fate: Fate,
   cycle: u32,
-  bundle: NotesBySlot,  // The notes that were in the stacker when counting ended.
+  // The notes that were in the stacker when counting ended, or else those that it last held.
+  bundle: NotesBySlot,
 }
 
 // Gives an open order its next fate, and moves its notes to match.

@@ -18,6 +18,7 @@ table RequestKind | code: u8 | payload_size: Size {
   present         | 0x03     | 12
   retract         | 0x04     | 8
   clear_jam       | 0x05     | 0
+  reserve         | 0x06     | 16
   take_bundle     | 0x10     | 8
   inject          | 0x11     | 4
   disarm          | 0x12     | 0
@@ -25,6 +26,7 @@ table RequestKind | code: u8 | payload_size: Size {
   sensors         | 0x20     | 0
   counters        | 0x21     | 4
   order           | 0x22     | 8
+  reservations    | 0x23     | 0
 }
 
 pub type Header { kind: RequestKind }
@@ -59,12 +61,10 @@ pub fn parse_request(header: Header, payload: [u8]) -> Request {
 fn read_request(kind: RequestKind, edit fields: Cursor) -> Request {
   match kind {
     :load => :command(:load(read_notes(edit fields)))
-    :count => :command(:count(fields.be64(), Amount.of(fields.be32()) else fail Refusal.bad_value))
-    :present => {
-      id = fields.be64()
-      timeout_ms = fields.be32()
-      :command(:present(id, if timeout_ms == 0 { none } else { Duration.from_ms(timeout_ms) }))
-    }
+    :count => :command(:count(fields.be64(), read_amount(edit fields)))
+    :reserve =>
+      :command(:reserve(fields.be64(), read_amount(edit fields), read_time_limit(edit fields)))
+    :present => :command(:present(fields.be64(), read_time_limit(edit fields)))
     :retract => :command(:retract(fields.be64()))
     :clear_jam => :command(:clear_jam)
     :take_bundle => :command(:take_bundle(fields.be64()))
@@ -77,11 +77,21 @@ fn read_request(kind: RequestKind, edit fields: Cursor) -> Request {
     }
     :sensors => :query(:sensors)
     :order => :query(:order(fields.be64()))
+    :reservations => :query(:reservations)
     :counters => {
       cycle = fields.be32()
       :query(:counters(if cycle == 0 { none } else { cycle }))
     }
   }
+}
+
+fn read_amount(edit fields: Cursor) -> Amount {
+  Amount.of(fields.be32()) else fail Refusal.bad_value
+}
+
+fn read_time_limit(edit fields: Cursor) -> Duration? {
+  ms = fields.be32()
+  if ms == 0 { none } else { Duration.from_ms(ms) }
 }
 
 fn read_notes(edit fields: Cursor) -> NotesBySlot {
@@ -142,6 +152,12 @@ pub fn encode_reply(reply: Reply) -> List<u8> {
       }
 
       frame(0xA2, payload)
+    }
+    :reservations(free, ids) => {
+      for notes in free { payload.put_be16(u16(notes.count)) }
+      payload.push(u8(ids.size))
+      for id in ids { payload.put_be64(id) }
+      frame(0xA3, payload)
     }
     :refused(refusal) => frame(0xEE, [refusal.code])
   }

@@ -23,6 +23,33 @@ test "the example in PROTOCOL.md" {
       + from_hex("00000032 0002 00000014 0001 00000000 0000 00000000 0000")
 }
 
+test "the bytes of a RESERVE and a GET_RESERVATIONS" {
+  var state = State()
+  _ = exchange(edit state, client.load([(50, 3), (20, 5)]))
+  expect exchange(edit state, from_hex("BD 06 0010 0000000000000001 00000064 00000000"))
+    == from_hex("BD A2 0029 0000000000000001 00000064 0C 00000001")
+      + from_hex("00000032 0002 00000014 0000 00000000 0000 00000000 0000")
+  expect exchange(edit state, from_hex("BD 23 0000"))
+    == from_hex("BD A3 0011 0001 0005 0000 0000 01 0000000000000001")
+}
+
+test "the bytes of RESERVATIONS, with large numbers" {
+  var state = State()
+  _ = exchange(edit state, client.load([(0, 0), (5, 0x0102), (20, 0), (0xF1E2_D3C4, 0xFEDC)]))
+  _ = exchange(edit state, client.reserve(0xF0E1_D2C3_B4A5_9687, 0xF1E2_D3C4))
+  _ = exchange(edit state, client.reserve(0, 5))
+  expect exchange(edit state, client.reservations())
+    == from_hex("BD A3 0019  0000 0101 0000 FEDB  02 F0E1D2C3B4A59687 0000000000000000")
+}
+
+test "an unpayable RESERVE lists the denominations with no notes, as an unpayable COUNT does" {
+  var state = State()
+  _ = exchange(edit state, client.load([(50, 3), (20, 5)]))
+  expect exchange(edit state, each(client.count(1, 30), client.reserve(1, 30)))
+    == from_hex("BD A2 0029 0000000000000001 0000001E 07 00000001")
+      + from_hex("00000032 0000 00000014 0000 00000000 0000 00000000 0000")
+}
+
 test "each request is read as it was sent, over the whole range of its fields" (
   id: u64,
   amount: Amount,
@@ -31,10 +58,12 @@ test "each request is read as it was sent, over the whole range of its fields" (
   notes: NotesBySlot,
   injection: Injection,
 ) {
+  time_limit: Duration? = if timeout_ms > 0 { Duration.from_ms(timeout_ms) } else { none }
   requests: List<Request> = [
     :command(:load(notes)),
     :command(:count(id, amount)),
-    :command(:present(id, if timeout_ms > 0 { Duration.from_ms(timeout_ms) } else { none })),
+    :command(:reserve(id, amount, time_limit)),
+    :command(:present(id, time_limit)),
     :command(:inject(injection)),
     :query(:counters(if cycle > 0 { cycle } else { none })),
   ]

@@ -11,6 +11,7 @@ pub type Request = command(Command) | query(Query)
 pub type Command =
   | load(NotesBySlot)
   | count(id: OrderId, amount: Amount)
+  | reserve(id: OrderId, amount: Amount, lifetime: Duration?)
   | present(id: OrderId, timeout: Duration?)
   | retract(OrderId)
   | clear_jam
@@ -23,11 +24,13 @@ pub type Command =
 pub type Query =
   | counters(cycle: u32?)  // With none, the current cycle.
   | order(OrderId)
+  | reservations
   | sensors
 
 pub type Reply =
   | counters(cycle: u32, cassettes: Cassettes)
   | order(Order)
+  | reservations(free: NotesBySlot, ids: List<OrderId>)
   | sensors(Sensors)
   | refused(Refusal)
 
@@ -35,7 +38,8 @@ pub type Reply =
 pub fn Command.follow_up(self) -> Query {
   match self {
     :load(_) => :counters(none)
-    :count(id, _) | :present(id, _) | :retract(id) | :take_bundle(id) => :order(id)
+    :count(id, _) | :reserve(id, _, _) | :present(id, _) | :retract(id) | :take_bundle(id) =>
+      :order(id)
     :clear_jam | :inject(_) | :disarm | :cut_power | :restore_power => :sensors
   }
 }

@@ -16,7 +16,7 @@ data ClosedCycle { cassettes: Cassettes }
 pub type State {
   pub readonly machine: Machine = Machine(),
   closed_cycles: store.Table<u32, ClosedCycle> = store.Table(),
-  past_orders: store.Table<OrderId, Order> = store.Table(),  // All but the machine's latest.
+  past_orders: store.Table<OrderId, Order> = store.Table(),  // All that the machine doesn't keep.
 }
 
 pub State is store.Tables
@@ -91,6 +91,7 @@ fn State.apply(edit self, command: Command, now: Moment) {
   match command {
     :load(notes) => @load(notes)
     :count(id, amount) => @count(id, amount)
+    :reserve(id, amount, _) => @reserve(id, amount)
     :present(id, timeout) => if @is_latest(id) { @machine.present(timeout.map(wait => now + wait)) }
     :retract(id) => if @is_latest(id) { @machine.retract() }
     :clear_jam => @machine.clear_jam()
@@ -122,21 +123,40 @@ fn State.load(edit self, notes: NotesBySlot) {
 fn State.count(edit self, id: OrderId, amount: Amount) {
   claim if succeeds { promises.are_all_kept(old self, self) }
 
-  if @order(id) is some(known) {
-    if known.amount != amount { fail Refusal.conflict }
-    return
-  }
-
+  if @is_repeat(id, amount) { return }
   previous = @machine.latest
   @machine.count(id, amount)
   if previous is some(ended) { @past_orders.insert(ended.id, ended) }
+}
+
+fn State.reserve(edit self, id: OrderId, amount: Amount) {
+  if @is_repeat(id, amount) { return }
+  if @machine.reserve(id, amount) is some(unpayable) { @past_orders.insert(id, unpayable) }
+}
+
+// Fails if the id was used for another amount.
+fn State.is_repeat(self, id: OrderId, amount: Amount) -> Bool {
+  known = @order(id) else return false
+  if known.amount != amount { fail Refusal.conflict }
+  true
 }
 
 fn State.is_latest(self, id: OrderId) -> Bool { @machine.latest?.id == some(id) }
 
 // What `order` returns, for claims.
 pub spec fn State.recorded(self, id: OrderId) -> Order? {
-  if @machine.latest is some(latest) and latest.id == id { latest } else { @past_orders.row(id) }
+  if @machine.latest is some(latest) and latest.id == id { return latest }
+  if @machine.reservations.get(id) is some(held) {
+    return Order {
+      id,
+      amount: held.amount,
+      fate: :reserved,
+      cycle: held.cycle,
+      bundle: held.bundle,
+    }
+  }
+
+  @past_orders.row(id)
 }
 
 // What GET_COUNTERS returns, for claims.
@@ -147,7 +167,9 @@ pub spec fn State.counters_of(self, cycle: u32) -> Cassettes? {
 pub fn State.order(self, id: OrderId) -> Order? {
   claim result == @recorded(id)
 
-  if @is_latest(id) { @machine.latest } else { @past_orders.get(id) }
+  if @is_latest(id) { return @machine.latest }
+  if @machine.reservations.get(id) is some(held) { return held.as_order(id, :reserved) }
+  @past_orders.get(id)
 }
 
 pub fn State.answer(self, query: Query) -> Reply {
@@ -157,6 +179,7 @@ pub fn State.answer(self, query: Query) -> Reply {
   match query {
     :counters(cycle) => @counters(cycle else @machine.cycle)
     :order(id) => :order(@order(id) else return :refused(Refusal.unknown_order))
+    :reservations => :reservations(@machine.free_notes(), @machine.reservations.keys())
     :sensors => :sensors(sensors.read(@machine))
   }
 }
