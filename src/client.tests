@@ -162,7 +162,7 @@ fn describe_counters(edit fields: Cursor) -> Text {
 
 const fates: List<Text> = [
   "stacked", "presented", "taken", "canceled", "retracted", "uncollected", "unpayable", "ran_out",
-  "jammed", "power_lost", "uncertain", "reserved",
+  "jammed", "power_lost", "uncertain", "reserved", "expired", "broken",
 ]
 
 // As in "order 7 for 120 stacked 50x2 20x1". The cycle is left out if it's 1.

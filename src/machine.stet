@@ -10,7 +10,7 @@ import ./order { Fate, Order, OrderId }
 import ./promises
 import ./refusal { Refusal }
 import ./reservations {
-  Reservation, Reservations, bundle_of, free_notes, held_by, max_reservations,
+  Reservation, Reservations, bundle_of, free_notes, held_by, max_reservations, settle,
 }
 
 pub type Machine {
@@ -69,11 +69,13 @@ fn Machine.check_idle(self) {
   if @open_order() is not none { fail Refusal.busy }
 }
 
-// Exchanges all the cassettes and empties the bins, which begins a new cycle.
-pub fn Machine.load(edit self, notes: NotesBySlot) {
+// Exchanges all the cassettes and empties the bins, which begins a new cycle. Returns the
+// reservations that it broke.
+pub fn Machine.load(edit self, notes: NotesBySlot) -> Reservations {
   @check_idle()
   @cycle += 1
   @cassettes = by_slot(slot => Cassette(notes[slot]))
+  settle(edit @reservations, @cassettes, @cycle)
 }
 
 // Returns the cheapest mix of the free notes for a new order, or none if it's unpayable.
@@ -84,8 +86,8 @@ fn Machine.choose_mix(self, amount: Amount) -> Mix? {
   fail Refusal.notes_held
 }
 
-// Begins a new order, which becomes the latest.
-pub fn Machine.count(edit self, id: OrderId, amount: Amount) {
+// Begins a new order, which becomes the latest. Returns the reservations that its faults broke.
+pub fn Machine.count(edit self, id: OrderId, amount: Amount) -> Reservations {
   claim never panics
   claim if (old @faults).armed.is_empty() { duties.loses_no_notes(old self, self) }
   claim value_in(@cassettes, :customer) == value_in(old @cassettes, :customer)
@@ -101,6 +103,7 @@ pub fn Machine.count(edit self, id: OrderId, amount: Amount) {
   @has_power = fate is not :power_lost
   bundle = notes_in(@cassettes, :stacker)
   @latest = Order { id, amount, fate, cycle: @cycle, bundle }
+  settle(edit @reservations, @cassettes, @cycle)
 }
 
 // ## Reservations

@@ -593,6 +593,65 @@ test "reservations keep their notes and their ages through the server's crash" {
   })
 }
 
+// ## Reservations, through faults and loads
+
+test "when a double uses up held notes, the older order keeps its mix and the other gets a new one" {
+  with_server(() => {
+    _ = send(load([(50, 5), (20, 5)]))
+    expect send(reserve(1, 100) + reserve(2, 100))
+      == "order 1 for 100 reserved 50x2\norder 2 for 100 reserved 50x2"
+    _ = send(inject("double"))
+    expect send(count(3, 50)) == "order 3 for 50 ran_out"
+    expect send(counters()) == "cycle 1; 50x5: cassette 3 reject_bin 2; 20x5: cassette 5"
+    expect send(order(1) + order(2))
+      == "order 1 for 100 reserved 50x2\norder 2 for 100 reserved 20x5"
+    expect send(reservations()) == "free 1 0 0 0; ids 1 2"
+  })
+}
+
+test "a younger order keeps its mix before an older one looks for a new one" {
+  with_server(() => {
+    _ = send(load([(50, 3), (20, 5)]) + reserve(1, 100) + reserve(2, 20))
+    _ = send(inject("double") + count(3, 50))
+    expect send(order(1) + order(2)) == "order 1 for 100 broken 50x2\norder 2 for 20 reserved 20x1"
+    expect send(reservations()) == "free 1 4 0 0; ids 2"
+  })
+}
+
+test "a count that stops the machine still leaves every reservation with its notes, or broken" {
+  with_server(() => {
+    _ = send(load([(50, 3), (10, 7)]) + reserve(1, 100) + reserve(2, 20))
+    (fault, fate) = each(("jam", "jammed"), ("power_loss", "power_lost"))
+    _ = send(inject("double") + inject(fault) + count(3, 50), "dropped")
+    expect send(order(3)) == "order 3 for 50 {fate}"
+    expect send(order(1)) == "order 1 for 100 broken 50x2"
+    expect send(reservations()) == "free 1 4 0 0; ids 2"
+  })
+}
+
+test "a load gives the new notes to the oldest reservations, and breaks those that it can't pay" {
+  with_loaded_machine(() => {
+    _ = send(reserve(1, 100) + reserve(2, 50) + reserve(3, 40))
+    expect send(load([(20, 7)])) == "cycle 2; 20x7: cassette 7"
+    expect send(order(1)) == "order 1 for 100 reserved 20x5 in cycle 2"
+    expect send(order(2)) == "order 2 for 50 broken 50x1"
+    expect send(order(3)) == "order 3 for 40 reserved 20x2 in cycle 2"
+    expect send(reservations()) == "free 0 0 0 0; ids 1 3"
+
+    // Broken is final.
+    _ = send(load([(50, 10), (20, 10)]))
+    expect send(each(count(2, 50), reserve(2, 50), retract(2))) == "order 2 for 50 broken 50x1"
+  })
+}
+
+test "a load chooses the cheapest mix, even if the new cassettes have the old one" {
+  with_loaded_machine(() => {
+    expect send(reserve(1, 100)) == "order 1 for 100 reserved 50x2"
+    _ = send(load([(50, 10), (20, 100)]))
+    expect send(order(1)) == "order 1 for 100 reserved 20x5 in cycle 2"
+  })
+}
+
 // ## Frames
 
 test "a bad header closes the connection, and the frames after it aren't run" {

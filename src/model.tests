@@ -181,11 +181,15 @@ fn Model.refusal(self, command: Command) -> Text? {
 
 fn Model.obey(edit self, command: Command) {
   match command {
-    :load(cassettes) => @earlier_cycles.push(replace(edit @notes, notes_of(cassettes)))
+    :load(cassettes) => {
+      @earlier_cycles.push(replace(edit @notes, notes_of(cassettes)))
+      @hold_anew(@reserved_ids(), @in_cassettes())
+    }
     :count(id, amount) => if not @orders.has(id) {
       fate = @stack(amount)
       bundle = @notes.filter(note => note.place is :stacker)
       @orders[id] = Order { amount, fate, cycle: @earlier_cycles.size, bundle }
+      @review_holds()
     }
     :reserve(id, amount, _) => if not @orders.has(id) {
       bundle = cheapest(@free(), amount)
@@ -258,6 +262,29 @@ fn without(notes: [Note], unwanted: [Note]) -> List<Note> {
 fn cheapest(notes: [Note], amount: Int) -> List<Note>? {
   counts = try mix.choose(supply_of(notes), u32(amount), 50)
   [0, 1, 2, 3].flat_map(slot => copy notes.filter(note => note.slot == slot)[..counts[slot]])
+}
+
+fn Model.review_holds(edit self) {
+  var left = @in_cassettes(), short = List<OrderId>()
+  for id in @reserved_ids() {
+    rest = without(left, @orders[id].bundle)
+    if rest.size == left.size - @orders[id].bundle.size { left = rest } else { short.push(id) }
+  }
+
+  @hold_anew(short, left)
+}
+
+fn Model.hold_anew(edit self, ids: [OrderId], free: [Note]) {
+  var left = copy free
+  for id in ids {
+    if cheapest(left, @orders[id].amount) is some(bundle) {
+      left = without(left, bundle)
+      @orders[id].bundle = bundle
+      @orders[id].cycle = @earlier_cycles.size
+    } else {
+      @end(id, :broken)
+    }
+  }
 }
 
 fn Model.needs_held_notes(self, amount: Int) -> Bool {

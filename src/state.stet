@@ -5,10 +5,11 @@ import ./cassette { Cassettes }
 import ./duties
 import ./machine { Machine }
 import ./money { Amount, NotesBySlot }
-import ./order { Order, OrderId }
+import ./order { Fate, Order, OrderId }
 import ./promises
 import ./refusal { Refusal }
 import ./requests { Command, Query, Reply }
+import ./reservations { Reservations }
 import ./sensors
 
 data ClosedCycle { cassettes: Cassettes }
@@ -116,8 +117,9 @@ fn State.load(edit self, notes: NotesBySlot) {
 
   cycle = @machine.cycle
   closed = ClosedCycle { cassettes: @machine.cassettes }
-  @machine.load(notes)
+  broken = @machine.load(notes)
   @closed_cycles.insert(cycle, closed)
+  @record_ended(broken, :broken)
 }
 
 fn State.count(edit self, id: OrderId, amount: Amount) {
@@ -125,13 +127,18 @@ fn State.count(edit self, id: OrderId, amount: Amount) {
 
   if @is_repeat(id, amount) { return }
   previous = @machine.latest
-  @machine.count(id, amount)
+  broken = @machine.count(id, amount)
   if previous is some(ended) { @past_orders.insert(ended.id, ended) }
+  @record_ended(broken, :broken)
 }
 
 fn State.reserve(edit self, id: OrderId, amount: Amount) {
   if @is_repeat(id, amount) { return }
   if @machine.reserve(id, amount) is some(unpayable) { @past_orders.insert(id, unpayable) }
+}
+
+fn State.record_ended(edit self, ended: Reservations, fate: Fate) {
+  for id, each in ended { @past_orders.insert(id, each.as_order(id, fate)) }
 }
 
 // Fails if the id was used for another amount.
