@@ -10,7 +10,7 @@ import ./order { Fate, Order, OrderId }
 import ./promises
 import ./refusal { Refusal }
 import ./reservations {
-  Reservation, Reservations, bundle_of, free_notes, held_by, max_reservations, settle,
+  Reservation, Reservations, bundle_of, free_notes, held_by, max_reservations, release, settle,
 }
 
 pub type Machine {
@@ -86,14 +86,16 @@ fn Machine.choose_mix(self, amount: Amount) -> Mix? {
   fail Refusal.notes_held
 }
 
-// Begins a new order, which becomes the latest. Returns the reservations that its faults broke.
+// Counts a new or reserved order, which becomes the latest. Returns the reservations that its
+// faults broke.
 pub fn Machine.count(edit self, id: OrderId, amount: Amount) -> Reservations {
   claim never panics
   claim if (old @faults).armed.is_empty() { duties.loses_no_notes(old self, self) }
   claim value_in(@cassettes, :customer) == value_in(old @cassettes, :customer)
 
   @check_idle()
-  fate: Fate = match @choose_mix(amount) {
+  first_plan = release(edit @reservations, id).map(held => held.mix()) else @choose_mix(amount)
+  fate: Fate = match first_plan {
     some(plan) =>
       counting.stack(edit @cassettes, edit @faults, amount, plan, held_by(@reservations))
     none => :unpayable
@@ -122,6 +124,11 @@ pub fn Machine.reserve(edit self, id: OrderId, amount: Amount) -> Order? {
 
   @reservations[id] = Reservation { amount, cycle: @cycle, bundle: bundle_of(chosen, @cassettes) }
   none
+}
+
+// Returns the order if it was reserved. Nothing moves, so the machine needn't be running.
+pub fn Machine.cancel(edit self, id: OrderId) -> Order? {
+  release(edit @reservations, id).map(held => held.as_order(id, :canceled))
 }
 
 // ## Moving the latest order's bundle

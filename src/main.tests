@@ -524,9 +524,19 @@ test "a reservation holds notes in their cassette, while other orders are served
     expect send(count(2, 100)) == "order 2 for 100 stacked 20x5"
     expect send(reserve(3, 50)) == "order 3 for 50 reserved 50x1"
     expect send(reserve(4, 30)) == "order 4 for 30 unpayable"
+    expect send(count(1, 100)) == "refused: busy"
     _ = send(present(2))
     expect send(take_bundle(2)) == "order 2 for 100 taken 20x5"
     expect send(order(4)) == "order 4 for 30 unpayable"
+
+    expect send(count(1, 50)) == "refused: conflict"
+    expect send(count(1, 100)) == "order 1 for 100 stacked 50x2"
+    _ = send(present(1) + take_bundle(1))
+    for repeat in [reserve(1, 100), count(1, 100)] {
+      expect send(repeat) == "order 1 for 100 taken 50x2"
+    }
+
+    expect send(counters()) == "cycle 1; 50x3: cassette 1 customer 2; 20x5: customer 5"
     expect send(reserve(1, 50)) == "refused: conflict"
   })
 }
@@ -540,6 +550,56 @@ test "an order that needs held notes is refused and not recorded, but it isn't u
     for request in [present(1), take_bundle(1)] {
       expect send(request) == "order 1 for 100 reserved 50x2"
     }
+
+    // Canceling it is no motion, so no fault strikes.
+    _ = send(inject("jam", "retract"))
+    expect send(retract(1)) == "order 1 for 100 canceled 50x2"
+    expect send(sensors()) == "levels 1000 armed 1"
+    expect send(count(2, 50)) == "order 2 for 50 stacked 50x1"
+  })
+}
+
+test "a reserved order is counted with its own mix, even if another is now cheaper" {
+  with_server(() => {
+    _ = send(load([(50, 10), (20, 20)]))
+    expect send(reserve(1, 100)) == "order 1 for 100 reserved 50x2"
+    expect send(reserve(2, 100)) == "order 2 for 100 reserved 50x2"
+    expect send(reserve(3, 100)) == "order 3 for 100 reserved 20x5"
+    _ = send(retract(1) + retract(2))
+    expect send(count(3, 100)) == "order 3 for 100 stacked 20x5"
+  })
+}
+
+test "on a stopped machine, a reservation outlasts a refused COUNT, and can be canceled" {
+  with_loaded_machine(() => {
+    _ = send(reserve(1, 100) + reserve(2, 20))
+    (stop, reason) = each((inject("jam") + count(3, 50), "jammed"), (cut_power(), "no_power"))
+    _ = send(stop)
+    expect send(count(1, 100)) == "refused: {reason}"
+    expect send(retract(2)) == "order 2 for 20 canceled 20x1"
+    _ = send(clear_jam() + restore_power())
+    expect send(count(1, 100)) == "order 1 for 100 stacked 50x2"
+  })
+}
+
+test "canceling a reservation leaves another order's bundle at the shutter" {
+  with_loaded_machine(() => {
+    _ = send(reserve(1, 100) + count(2, 20) + present(2))
+    expect send(retract(1)) == "order 1 for 100 canceled 50x2"
+    expect send(take_bundle(2)) == "order 2 for 20 taken 20x1"
+  })
+}
+
+test "when hosts race to collect and cancel a reservation, its notes are paid once or not at all" {
+  with_loaded_machine(() => {
+    _ = send(reserve(1, 50))
+    withdrawal = reserve(1, 50) + count(1, 50) + present(1) + take_bundle(1)
+    requests = [withdrawal, withdrawal, retract(1)]
+    replies = simulate(only: [], () => tasks.map_index(3, i => send(requests[i], "host-{i}")))
+    outcome = send(order(1))
+    expect replies.all(reply => reply.ends_with(outcome))
+    expect send(counters()).contains("customer 1") == outcome.contains("taken")
+    expect send(counters()).contains("50x10: cassette 9 ") or outcome.contains("canceled")
   })
 }
 
@@ -555,6 +615,15 @@ test "255 orders can be reserved" {
     expect send(reserve(256, 5)) == "refused: too_many_reservations"
     _ = send(cut_power())
     expect send(reserve(256, 10)) == "refused: no_power"
+
+    _ = send(restore_power() + retract(7))
+    expect send(reserve(256, 10)) == "order 256 for 10 reserved 10x1"
+    var ids = ""
+    for id in 1..=256 {
+      if id != 7 { ids.add(" {id}") }
+    }
+
+    expect send(reservations()) == "free 45 0 0 0; ids{ids}"
   })
 }
 
@@ -609,6 +678,16 @@ test "when a double uses up held notes, the older order keeps its mix and the ot
   })
 }
 
+test "a reserved order replans from the free notes, and a dry cassette breaks another" {
+  with_server(() => {
+    _ = send(load([(50, 10), (20, 7)]) + reserve(1, 100) + reserve(2, 100) + reserve(3, 40))
+    _ = send(inject("runs_dry"))
+    expect send(count(2, 100)) == "order 2 for 100 stacked 20x5"
+    expect send(order(1) + order(3)) == "order 1 for 100 broken 50x2\norder 3 for 40 reserved 20x2"
+    expect send(reservations()) == "free 0 0 0 0; ids 3"
+  })
+}
+
 test "a younger order keeps its mix before an older one looks for a new one" {
   with_server(() => {
     _ = send(load([(50, 3), (20, 5)]) + reserve(1, 100) + reserve(2, 20))
@@ -641,6 +720,7 @@ test "a load gives the new notes to the oldest reservations, and breaks those th
     // Broken is final.
     _ = send(load([(50, 10), (20, 10)]))
     expect send(each(count(2, 50), reserve(2, 50), retract(2))) == "order 2 for 50 broken 50x1"
+    expect send(count(3, 40)) == "order 3 for 40 stacked 20x2 in cycle 3"
   })
 }
 

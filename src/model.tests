@@ -114,8 +114,8 @@ fn supply_of(notes: [Note]) -> NotesBySlot {
   supply
 }
 
-fn Model.stack(edit self, amount: Int) -> Fate {
-  var picks = @plan(amount) else return :unpayable
+fn Model.stack(edit self, amount: Int, first_picks: List<Int>?) -> Fate {
+  var picks = copy first_picks else return :unpayable
   while picks.first() is some(slot) {
     fault = @make(:pick)
     if @is_jammed or @is_off {
@@ -168,12 +168,15 @@ fn Model.retract_presented(edit self, id: OrderId, fate: Fate) {
 fn Model.refusal(self, command: Command) -> Text? {
   match command {
     :count(id, amount) | :reserve(id, amount, _)
-      if @orders.get(id) is some(known) => if known.amount == amount { none } else { "conflict" }
+      if @orders.get(id) is some(known) and known.amount != amount => "conflict"
+    :reserve(id, _, _) if @orders.has(id) => none
+    :count(id, _) if @orders.has(id) and @fate_of(id) is not some(:reserved) => none
     :load(_) | :count(_, _) | :reserve(_, _, _) if @is_off => "no_power"
     :load(_) | :count(_, _) | :reserve(_, _, _) if @is_jammed => "jammed"
     :load(_) | :count(_, _) if @open_id() is not none => "busy"
     :reserve(_, _, _) if @reserved_ids().size == 255 => "too_many_reservations"
-    :count(_, amount) | :reserve(_, amount, _) if @needs_held_notes(amount) => "notes_held"
+    :count(id, amount) | :reserve(id, amount, _)
+      if not @orders.has(id) and @needs_held_notes(amount) => "notes_held"
     :inject(_) if @armed.size == 255 => "too_many_faults"
     else => none
   }
@@ -185,8 +188,14 @@ fn Model.obey(edit self, command: Command) {
       @earlier_cycles.push(replace(edit @notes, notes_of(cassettes)))
       @hold_anew(@reserved_ids(), @in_cassettes())
     }
-    :count(id, amount) => if not @orders.has(id) {
-      fate = @stack(amount)
+    :count(id, amount) => if @fate_of(id) is none | some(:reserved) {
+      var picks = @plan(amount)
+      if @orders.has(id) {
+        picks = @orders[id].bundle.map(note => note.slot)
+        @end(id, :stacked)  // Its notes are free from here on.
+      }
+
+      fate = @stack(amount, picks)
       bundle = @notes.filter(note => note.place is :stacker)
       @orders[id] = Order { amount, fate, cycle: @earlier_cycles.size, bundle }
       @review_holds()
@@ -207,6 +216,7 @@ fn Model.obey(edit self, command: Command) {
       @end(id, :taken)
     }
     :retract(id) => match @fate_of(id) {
+      some(:reserved) => @end(id, :canceled)
       some(:presented) => @retract_presented(id, :retracted)
       some(:stacked) => @end(id, match @make(:retract) {
         none => :canceled

@@ -12,8 +12,17 @@ pub fn Reservation.as_order(self, id: OrderId, fate: Fate) -> Order {
   Order { id, amount: @amount, fate, cycle: @cycle, bundle: @bundle }
 }
 
-// Oldest first, so remove them with `retain`, which keeps their order.
+pub fn Reservation.mix(self) -> Mix { by_slot(slot => @bundle[slot].count) }
+
+// Oldest first.
 pub type Reservations = Map<OrderId, Reservation>
+
+// Frees an order's notes, and returns its reservation if it had one. The others keep their order.
+pub fn release(edit reservations: Reservations, id: OrderId) -> Reservation? {
+  released = copy try reservations.get(id)
+  reservations.retain((other, _) => other != id)
+  released
+}
 
 // How many notes are held in each slot.
 pub type Held = [Size; slot_count]

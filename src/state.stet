@@ -94,7 +94,7 @@ fn State.apply(edit self, command: Command, now: Moment) {
     :count(id, amount) => @count(id, amount)
     :reserve(id, amount, _) => @reserve(id, amount)
     :present(id, timeout) => if @is_latest(id) { @machine.present(timeout.map(wait => now + wait)) }
-    :retract(id) => if @is_latest(id) { @machine.retract() }
+    :retract(id) => @retract(id)
     :clear_jam => @machine.clear_jam()
     :take_bundle(id) => if @is_latest(id) { @machine.hand_over() }
     :inject(injection) => @machine.inject(injection)
@@ -125,7 +125,7 @@ fn State.load(edit self, notes: NotesBySlot) {
 fn State.count(edit self, id: OrderId, amount: Amount) {
   claim if succeeds { promises.are_all_kept(old self, self) }
 
-  if @is_repeat(id, amount) { return }
+  if @is_repeat(id, amount) and not @machine.reservations.has(id) { return }
   previous = @machine.latest
   broken = @machine.count(id, amount)
   if previous is some(ended) { @past_orders.insert(ended.id, ended) }
@@ -135,6 +135,11 @@ fn State.count(edit self, id: OrderId, amount: Amount) {
 fn State.reserve(edit self, id: OrderId, amount: Amount) {
   if @is_repeat(id, amount) { return }
   if @machine.reserve(id, amount) is some(unpayable) { @past_orders.insert(id, unpayable) }
+}
+
+fn State.retract(edit self, id: OrderId) {
+  if @is_latest(id) { return @machine.retract() }
+  if @machine.cancel(id) is some(canceled) { @past_orders.insert(id, canceled) }
 }
 
 fn State.record_ended(edit self, ended: Reservations, fate: Fate) {
