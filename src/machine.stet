@@ -111,7 +111,7 @@ pub fn Machine.count(edit self, id: OrderId, amount: Amount) -> Reservations {
 // ## Reservations
 
 // Holds notes for a new order. If it's unpayable, the machine doesn't keep it, but returns it.
-pub fn Machine.reserve(edit self, id: OrderId, amount: Amount) -> Order? {
+pub fn Machine.reserve(edit self, id: OrderId, amount: Amount, expires_at: Moment?) -> Order? {
   @check_running()
   if @reservations.size == max_reservations { fail Refusal.too_many_reservations }
   chosen = @choose_mix(amount) else return Order {
@@ -122,13 +122,26 @@ pub fn Machine.reserve(edit self, id: OrderId, amount: Amount) -> Order? {
     bundle: bundle_of([0, 0, 0, 0], @cassettes),
   }
 
-  @reservations[id] = Reservation { amount, cycle: @cycle, bundle: bundle_of(chosen, @cassettes) }
+  @reservations[id] = Reservation {
+    amount,
+    cycle: @cycle,
+    bundle: bundle_of(chosen, @cassettes),
+    expires_at,
+  }
+
   none
 }
 
 // Returns the order if it was reserved. Nothing moves, so the machine needn't be running.
 pub fn Machine.cancel(edit self, id: OrderId) -> Order? {
   release(edit @reservations, id).map(held => held.as_order(id, :canceled))
+}
+
+// Removes and returns the reservations whose lifetimes have ended.
+pub fn Machine.expire(edit self, now: Moment) -> Reservations {
+  expired = @reservations.filter((_, held) => held.is_overdue(now))
+  @reservations.retain((_, held) => not held.is_overdue(now))
+  expired
 }
 
 // ## Moving the latest order's bundle
@@ -157,14 +170,19 @@ pub fn Machine.retract(edit self) {
   @carry_bundle(:retract, if order.fate is :stacked { :canceled } else { :retracted })
 }
 
+// Whether a bundle or a reservation has reached its deadline.
 pub fn Machine.is_overdue(self, now: Moment) -> Bool {
+  @is_bundle_overdue(now) or @reservations.any((_, held) => held.is_overdue(now))
+}
+
+fn Machine.is_bundle_overdue(self, now: Moment) -> Bool {
   @latest?.fate is some(:presented) and @collect_by is some(deadline) and now >= deadline
 }
 
 pub fn Machine.retract_if_overdue(edit self, now: Moment) {
   claim never panics
 
-  if @is_overdue(now) { @carry_bundle(:retract, :uncollected) }
+  if @is_bundle_overdue(now) { @carry_bundle(:retract, :uncollected) }
 }
 
 // Carries the open order's bundle toward its next fate. If a fault stops it on the way to or from

@@ -732,6 +732,101 @@ test "a load chooses the cheapest mix, even if the new cassettes have the old on
   })
 }
 
+// ## Reservations that expire
+
+test "a lifetime runs on with the power off and the server stopped, and a repeat doesn't extend it" {
+  with_server(() => {
+    _ = send(load([(50, 2)]))
+    expect send(reserve(1, 50, 500) + reserve(2, 50) + reserve(1, 50)).lines() == [
+      "order 1 for 50 reserved 50x1",
+      "order 2 for 50 reserved 50x1",
+      "order 1 for 50 reserved 50x1",
+    ]
+    _ = send(cut_power())
+    expect send(reserve(3, 50)) == "refused: no_power"
+    send_sigterm()
+    wait(1s)
+    start([])
+    expect send(order(1), "after") == "order 1 for 50 expired 50x1"
+    expect send(reservations(), "after") == "free 1 0 0 0; ids 2"
+
+    _ = send(restore_power(), "after")
+    expect send(count(1, 50), "after") == "order 1 for 50 expired 50x1"
+    expect send(counters(), "after") == "cycle 1; 50x2: cassette 2"
+    expect send(count(2, 50), "after") == "order 2 for 50 stacked 50x1"
+  })
+}
+
+test "a request finds an overdue reservation expired, even if it comes before the timer does" {
+  with_loaded_machine(() => {
+    _ = send(reserve(1, 500, 30_000))
+    wait(29s)
+    expect send(order(1)) == "order 1 for 500 reserved 50x10"
+    move_clock(1s)
+    (request, reply) = each(
+      (order(1), "order 1 for 500 expired 50x10"),
+      (count(1, 500), "order 1 for 500 expired 50x10"),
+      (retract(1), "order 1 for 500 expired 50x10"),
+      (reservations(), "free 10 10 0 0; ids"),
+      (count(2, 500), "order 2 for 500 stacked 50x10"),
+    )
+    expect send(request) == reply
+  })
+}
+
+test "setting the clock back doesn't revive a reservation that expired while nobody was asking" {
+  with_loaded_machine(() => {
+    _ = send(reserve(1, 50, 5000) + each([], cut_power()))
+    wait(7s)
+    move_clock(-1h)
+    expect send(count(1, 50)) == "order 1 for 50 expired 50x1"
+  })
+}
+
+test "a refused command doesn't undo the expiry that came before it" {
+  with_loaded_machine(() => {
+    _ = send(reserve(1, 50, 30_000))
+    move_clock(30s)
+    expect send(count(1, 20)) == "refused: conflict"
+    move_clock(-1h)
+    expect send(order(1)) == "order 1 for 50 expired 50x1"
+  })
+}
+
+test "a lifetime no longer matters once the order is counted, but a new mix doesn't change it" {
+  with_loaded_machine(() => {
+    _ = send(reserve(1, 100, 30_000) + reserve(2, 100, 30_000))
+    wait(20s)
+    _ = send(load([(20, 10)]) + count(1, 100))
+    wait(10s)
+    expect send(order(1)) == "order 1 for 100 stacked 20x5 in cycle 2"
+    expect send(order(2)) == "order 2 for 100 expired 20x5 in cycle 2"
+  })
+}
+
+test "a bundle and a reservation can time out together, and only the bundle makes a motion" {
+  with_loaded_machine(() => {
+    _ = send(reserve(1, 100, 30_000) + count(2, 20) + present(2, 30_000))
+    _ = send(inject("jam", "retract", skip: 1))
+    move_clock(30s)
+    expect send(order(1) + order(2))
+      == "order 1 for 100 expired 50x2\norder 2 for 20 uncollected 20x1"
+    expect send(sensors()) == "levels 1100 armed 1"
+  })
+}
+
+test "a command gets its turn while another caller's reservations keep expiring" {
+  with_loaded_machine(() => {
+    set_disk_fault(:slow(200ms))
+    _ = send(
+      List.filled_by(200, id => reserve(u64(100 + id), 20, 1)).flat_map(each => each),
+      "phone",
+    )
+    reply = write_bytes("host", count(1, 50), 3s)
+    expect client.describe(reply.bytes()) == "order 1 for 50 stacked 50x1"
+  })
+}
+
 // ## Frames
 
 test "a bad header closes the connection, and the frames after it aren't run" {

@@ -8,7 +8,7 @@ import ./order { Fate, OrderId }
 import ./requests { Command, Query, Request }
 
 data Note { slot: Int, value: Int, place: Place }
-data Order { amount: Int, fate: Fate, cycle: Int, bundle: List<Note> }
+data Order { amount: Int, fate: Fate, cycle: Int, bundle: List<Note>, life_left: Duration? = none }
 data Armed { fault: Fault, motion: Motion, due_at: Int }
 
 pub type Model {
@@ -48,6 +48,12 @@ pub fn Model.respond(edit self, request: Request) -> Text {
 }
 
 pub fn Model.wait(edit self, time: Duration) {
+  for id in @reserved_ids() {
+    life = @orders[id].life_left else continue
+    @orders[id].life_left = life - time
+    if life <= time { @end(id, :expired) }
+  }
+
   left = @time_left else return
   @time_left = left - time
   if left <= time and @open_id() is some(id) and @fate_of(id) is some(:presented) {
@@ -200,10 +206,16 @@ fn Model.obey(edit self, command: Command) {
       @orders[id] = Order { amount, fate, cycle: @earlier_cycles.size, bundle }
       @review_holds()
     }
-    :reserve(id, amount, _) => if not @orders.has(id) {
+    :reserve(id, amount, life_left) => if not @orders.has(id) {
       bundle = cheapest(@free(), amount)
       fate: Fate = if bundle is none { :unpayable } else { :reserved }
-      @orders[id] = Order { amount, fate, cycle: @earlier_cycles.size, bundle: bundle else [] }
+      @orders[id] = Order {
+        amount,
+        fate,
+        cycle: @earlier_cycles.size,
+        bundle: bundle else [],
+        life_left,
+      }
     }
     :present(id, timeout) => if @fate_of(id) is some(:stacked) {
       if @make(:present) is not none { return @lose_bundle(id) }

@@ -19,6 +19,7 @@ pub table Fate | code: u8 | is_open: Bool | place: Place {
   power_lost   | 10       | false         | :stacker
   uncertain    | 11       | false         | :uncertain
   reserved     | 12       | false         | :cassette
+  expired      | 13       | false         | :cassette
   broken       | 14       | false         | :cassette
 }
 

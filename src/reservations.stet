@@ -6,13 +6,17 @@ import ./order { Fate, Order, OrderId }
 
 pub const max_reservations = 255
 
-pub data Reservation { amount: Amount, cycle: u32, bundle: NotesBySlot }
+pub data Reservation { amount: Amount, cycle: u32, bundle: NotesBySlot, expires_at: Moment? }
 
 pub fn Reservation.as_order(self, id: OrderId, fate: Fate) -> Order {
   Order { id, amount: @amount, fate, cycle: @cycle, bundle: @bundle }
 }
 
 pub fn Reservation.mix(self) -> Mix { by_slot(slot => @bundle[slot].count) }
+
+pub fn Reservation.is_overdue(self, now: Moment) -> Bool {
+  @expires_at is some(deadline) and now >= deadline
+}
 
 // Oldest first.
 pub type Reservations = Map<OrderId, Reservation>

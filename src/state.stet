@@ -92,7 +92,7 @@ fn State.apply(edit self, command: Command, now: Moment) {
   match command {
     :load(notes) => @load(notes)
     :count(id, amount) => @count(id, amount)
-    :reserve(id, amount, _) => @reserve(id, amount)
+    :reserve(id, amount, lifetime) => @reserve(id, amount, lifetime.map(wait => now + wait))
     :present(id, timeout) => if @is_latest(id) { @machine.present(timeout.map(wait => now + wait)) }
     :retract(id) => @retract(id)
     :clear_jam => @machine.clear_jam()
@@ -104,12 +104,14 @@ fn State.apply(edit self, command: Command, now: Moment) {
   }
 }
 
-pub fn State.retract_if_overdue(edit self, now: Moment) {
+pub fn State.end_overdue(edit self, now: Moment) {
   claim promises.are_all_kept(old self, self)
   claim promises.deadlines_are_kept(old @machine, @machine, now)
   claim duties.times_out(now, old @machine, @machine)
 
   @machine.retract_if_overdue(now)
+  expired = @machine.expire(now)
+  @record_ended(expired, :expired)
 }
 
 fn State.load(edit self, notes: NotesBySlot) {
@@ -132,9 +134,11 @@ fn State.count(edit self, id: OrderId, amount: Amount) {
   @record_ended(broken, :broken)
 }
 
-fn State.reserve(edit self, id: OrderId, amount: Amount) {
+fn State.reserve(edit self, id: OrderId, amount: Amount, expires_at: Moment?) {
   if @is_repeat(id, amount) { return }
-  if @machine.reserve(id, amount) is some(unpayable) { @past_orders.insert(id, unpayable) }
+  if @machine.reserve(id, amount, expires_at) is some(unpayable) {
+    @past_orders.insert(id, unpayable)
+  }
 }
 
 fn State.retract(edit self, id: OrderId) {

@@ -35,7 +35,7 @@ fn Pair.wait(edit self) {
 }
 
 fn Pair.compare(edit self) {
-  @state.retract_if_overdue(@now)
+  @state.end_overdue(@now)
   for query in @model.all_queries() {
     expect @exchange(:query(query)) == @model.respond(:query(query))
   }

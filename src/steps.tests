@@ -15,7 +15,7 @@ pub type SmallLoad = [(Small, Small); 4]
 pub type Step =
   | load(SmallLoad)
   | count(id: Small, amount: SmallAmount)
-  | reserve(id: Small, amount: SmallAmount)
+  | reserve(id: Small, amount: SmallAmount, ticks: Small?)
   | present(id: Small, ticks: Small?)
   | take_bundle(Small)
   | retract(Small)
@@ -31,7 +31,7 @@ pub fn command_for(step: Step) -> Command? {
     :load(cassettes) =>
       :load(by_slot(slot => Notes { denomination: cassettes[slot].0, count: cassettes[slot].1 }))
     :count(id, amount) => :count(u64(id), amount)
-    :reserve(id, amount) => :reserve(u64(id), amount, none)
+    :reserve(id, amount, ticks) => :reserve(u64(id), amount, ticks.map(count => tick * count))
     :present(id, ticks) => :present(u64(id), ticks.map(count => tick * count))
     :take_bundle(id) => :take_bundle(u64(id))
     :retract(id) => :retract(u64(id))

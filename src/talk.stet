@@ -1,5 +1,5 @@
-// Handles each connection, and times presented bundles. A command gets its reply only once it's on
-// disk, and a query sees only what's on disk.
+// Handles each connection, and times bundles and reservations. A command gets its reply only once
+// it's on disk, and a query sees only what's on disk.
 import error
 import net
 import tasks
@@ -46,7 +46,7 @@ fn respond(header: protocol.Header, payload: [u8]) -> Reply? {
   }
 }
 
-// A request doesn't wait for the timer. It retracts an overdue bundle first.
+// A request doesn't wait for the timer. It first ends any order that's overdue.
 fn run(request: Request) -> Reply? {
   match request {
     :query(query) => {
@@ -57,10 +57,10 @@ fn run(request: Request) -> Reply? {
   }
 }
 
-type Turn = ran(Reply?) | retracted_first
+type Turn = ran(Reply?) | timed_out_first
 
-// The deadline is tested inside the change, since the PRESENT that set it may not be on disk yet. A
-// retraction is a change of its own, so that a refusal of the command can't undo it.
+// The deadline is tested inside the change, since the command that set it may not be on disk yet. A
+// timeout is a change of its own, so that a refusal of the command can't undo it.
 fn run_command(command: Command) -> Reply? {
   loop {
     turn =
@@ -72,8 +72,8 @@ fn run_command(command: Command) -> Reply? {
 fn take_turn(edit state: State, edit tx: saved_state.Tx, command: Command) -> Turn {
   now = Clock.now()
   if not state.machine.is_overdue(now) { return :ran(state.run(command, now)) }
-  retract_uncollected(edit state, edit tx)
-  :retracted_first
+  time_out(edit state, edit tx)
+  :timed_out_first
 }
 
 // ## Timeouts
@@ -87,11 +87,11 @@ pub fn run_timer() {
 
 fn enforce_deadline() {
   if database.state().machine.is_overdue(Clock.now()) {
-    database.change(rules.no_caller(), (state, tx) => retract_uncollected(edit state, edit tx))
+    database.change(rules.no_caller(), (state, tx) => time_out(edit state, edit tx))
   }
 }
 
-fn retract_uncollected(edit state: State, edit tx: saved_state.Tx) {
+fn time_out(edit state: State, edit tx: saved_state.Tx) {
   tx.allow_when_full()  // Queries have to wait for this change too.
-  state.retract_if_overdue(Clock.now())
+  state.end_overdue(Clock.now())
 }
