@@ -137,10 +137,14 @@ pub fn Machine.cancel(edit self, id: OrderId) -> Order? {
   release(edit @reservations, id).map(held => held.as_order(id, :canceled))
 }
 
+pub fn Machine.has_lapsed_holds(self, now: Moment) -> Bool {
+  @reservations.any((_, held) => held.has_lapsed(now))
+}
+
 // Removes and returns the reservations whose lifetimes have ended.
 pub fn Machine.expire(edit self, now: Moment) -> Reservations {
-  expired = @reservations.filter((_, held) => held.is_overdue(now))
-  @reservations.retain((_, held) => not held.is_overdue(now))
+  expired = @reservations.filter((_, held) => held.has_lapsed(now))
+  @reservations.retain((_, held) => not held.has_lapsed(now))
   expired
 }
 
@@ -170,19 +174,14 @@ pub fn Machine.retract(edit self) {
   @carry_bundle(:retract, if order.fate is :stacked { :canceled } else { :retracted })
 }
 
-// Whether a bundle or a reservation has reached its deadline.
 pub fn Machine.is_overdue(self, now: Moment) -> Bool {
-  @is_bundle_overdue(now) or @reservations.any((_, held) => held.is_overdue(now))
-}
-
-fn Machine.is_bundle_overdue(self, now: Moment) -> Bool {
   @latest?.fate is some(:presented) and @collect_by is some(deadline) and now >= deadline
 }
 
 pub fn Machine.retract_if_overdue(edit self, now: Moment) {
   claim never panics
 
-  if @is_bundle_overdue(now) { @carry_bundle(:retract, :uncollected) }
+  if @is_overdue(now) { @carry_bundle(:retract, :uncollected) }
 }
 
 // Carries the open order's bundle toward its next fate. If a fault stops it on the way to or from

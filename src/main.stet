@@ -15,12 +15,13 @@ import ./talk
 // store's `tx.now` won't do, since it stands still for a while after the clock is set back.
 claim before State.run(_, _, now) inside talk.take_turn { last Clock.now returned now }
 
-claim before State.end_overdue(_, now) inside talk.time_out { last Clock.now returned now }
+claim before State.retract_if_overdue(_, now) inside talk.time_out { last Clock.now returned now }
+claim before State.expire(_, now) { last Clock.now returned now }
 
-// Those two are proved to keep deadlines, and no order is taken or timed out in any other way.
+// Those are proved to keep deadlines, and no order is taken or timed out in any other way.
 claim never uses Machine.hand_over except [State.run]
-claim never uses Machine.retract_if_overdue except [State.end_overdue]
-claim never uses Machine.expire except [State.end_overdue]
+claim never uses Machine.retract_if_overdue except [State.retract_if_overdue]
+claim never uses Machine.expire except [State.expire]
 
 data Options is cli.Cli {
   listen: net.Address,  // where clients connect

@@ -815,14 +815,16 @@ test "a bundle and a reservation can time out together, and only the bundle make
   })
 }
 
-test "a command gets its turn while another caller's reservations keep expiring" {
+test "a command gets its turn while other callers' reservations keep expiring" {
   with_loaded_machine(() => {
-    set_disk_fault(:slow(200ms))
-    _ = send(
-      List.filled_by(200, id => reserve(u64(100 + id), 20, 1)).flat_map(each => each),
-      "phone",
-    )
-    reply = write_bytes("host", count(1, 50), 3s)
+    set_disk_fault(:slow(each(7ms, 30ms, 200ms)))
+    gap = each(1ms, 10ms)
+    for phone in 1..=each(1, 3, 8) {
+      requests = List.filled_by(1000, turn => reserve(u64(1000 * phone + turn), 20, 1)).join([])
+      _ = write_bytes("phone-{phone}", requests, gap)
+    }
+
+    reply = write_bytes("host", count(1, 50), 2s)
     expect client.describe(reply.bytes()) == "order 1 for 50 stacked 50x1"
   })
 }
@@ -948,6 +950,16 @@ test "a command that can't be saved isn't confirmed" {
     set_disk_fault(:full)
     expect send(load([(50, 10)])) == "refused: not_saved"
     expect send(counters()) == "cycle 0"
+  })
+}
+
+test "a refusal needs no room on the disk, but isn't trusted after a sync has failed" {
+  with_loaded_machine(() => {
+    _ = send(count(1, 50))
+    is_full = each(true, false)
+    set_disk_fault(if is_full { :full } else { :error })
+    expect send(count(2, 50) + present(1)) == "refused: busy\nrefused: not_saved"
+    expect send(count(2, 50)) == if is_full { "refused: busy" } else { "refused: not_saved" }
   })
 }
 

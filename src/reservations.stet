@@ -14,7 +14,7 @@ pub fn Reservation.as_order(self, id: OrderId, fate: Fate) -> Order {
 
 pub fn Reservation.mix(self) -> Mix { by_slot(slot => @bundle[slot].count) }
 
-pub fn Reservation.is_overdue(self, now: Moment) -> Bool {
+pub fn Reservation.has_lapsed(self, now: Moment) -> Bool {
   @expires_at is some(deadline) and now >= deadline
 }
 

@@ -104,12 +104,15 @@ fn State.apply(edit self, command: Command, now: Moment) {
   }
 }
 
-pub fn State.end_overdue(edit self, now: Moment) {
+pub fn State.retract_if_overdue(edit self, now: Moment) {
   claim promises.are_all_kept(old self, self)
   claim promises.deadlines_are_kept(old @machine, @machine, now)
   claim duties.times_out(now, old @machine, @machine)
 
   @machine.retract_if_overdue(now)
+}
+
+pub fn State.expire(edit self, now: Moment) {
   expired = @machine.expire(now)
   @record_ended(expired, :expired)
 }

@@ -35,7 +35,8 @@ fn Pair.wait(edit self) {
 }
 
 fn Pair.compare(edit self) {
-  @state.end_overdue(@now)
+  @state.expire(@now)
+  @state.retract_if_overdue(@now)
   for query in @model.all_queries() {
     expect @exchange(:query(query)) == @model.respond(:query(query))
   }

@@ -57,10 +57,10 @@ fn run(request: Request) -> Reply? {
   }
 }
 
-type Turn = ran(Reply?) | timed_out_first
+type Turn = ran(Reply?) | retracted_first
 
-// The deadline is tested inside the change, since the command that set it may not be on disk yet. A
-// timeout is a change of its own, so that a refusal of the command can't undo it.
+// The deadline is tested inside the change, since the PRESENT that set it may not be on disk yet. A
+// retraction is a change of its own, so that a refusal of the command can't undo it.
 fn run_command(command: Command) -> Reply? {
   loop {
     turn =
@@ -71,9 +71,16 @@ fn run_command(command: Command) -> Reply? {
 
 fn take_turn(edit state: State, edit tx: saved_state.Tx, command: Command) -> Turn {
   now = Clock.now()
-  if not state.machine.is_overdue(now) { return :ran(state.run(command, now)) }
-  time_out(edit state, edit tx)
-  :timed_out_first
+  if state.machine.is_overdue(now) {
+    time_out(edit state, edit tx)
+    return :retracted_first
+  }
+
+  // Reservations expire in the command's own change. More of them can fall due during each wait for
+  // the disk, so a command that waited for them might never run. A refusal is a reply and not a
+  // failure, so it doesn't undo that.
+  state.expire(now)
+  :ran(state.run(command, now) catch refusal { :refused(refusal) })
 }
 
 // ## Timeouts
@@ -86,12 +93,15 @@ pub fn run_timer() {
 }
 
 fn enforce_deadline() {
-  if database.state().machine.is_overdue(Clock.now()) {
+  (saved, now) = (database.state(), Clock.now())
+  if saved.machine.is_overdue(now) or saved.machine.has_lapsed_holds(now) {
     database.change(rules.no_caller(), (state, tx) => time_out(edit state, edit tx))
   }
 }
 
 fn time_out(edit state: State, edit tx: saved_state.Tx) {
   tx.allow_when_full()  // Queries have to wait for this change too.
-  state.end_overdue(Clock.now())
+  now = Clock.now()
+  state.expire(now)
+  state.retract_if_overdue(now)
 }
