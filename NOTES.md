@@ -19,7 +19,7 @@ SPEC.md is a short brief. The owner has accepted these eight readings of it.
   on through a restart. Setting the clock back an hour while a bundle waits gives the customer another
   hour, and setting it forward retracts the bundle early. A reservation's lifetime works the same way.
 - **Should the history have a limit?** It has none. Every order and cycle stays in memory, at about 30
-  bytes an order. Once three quarters of the memory limit is used, LOAD and new orders get not_saved.
+  bytes an order. Once three quarters of the memory limit is used, LOAD and new COUNTs get not_saved.
 - **What follows cycle 4,294,967,295?** Nothing. The protocol has no refusal for it, so that LOAD would
   close its connection and change nothing. All the cycles before it would have to fit in memory first.
 
@@ -58,6 +58,8 @@ PROTOCOL.md gives each request's rules. These are the ones that a caller is leas
   order's bundle can change, or it can end as broken. Its age and its deadline never change.
 - An order that ends without being counted keeps the bundle and the cycle that it last had.
 - Repeating RESERVE doesn't lengthen a lifetime.
+- A new RESERVE gets not_saved once 70% of the memory limit is used. An order that's already reserved
+  can still be counted, be canceled or expire when the memory is full.
 - A power loss that strikes a request closes its connection with no reply.
 - A bundle that's at the shutter, or on its way there or back, becomes uncertain if the machine stops.
 - Uncertain notes are never found again. They stay in their cycle's counters.

@@ -3,6 +3,7 @@
 import error
 import net
 import tasks
+import server/config
 import server/listener
 import server/rules
 import server/saved_state
@@ -63,17 +64,31 @@ type Turn = ran(Reply?) | retracted_first
 // retraction is a change of its own, so that a refusal of the command can't undo it.
 fn run_command(command: Command) -> Reply? {
   loop {
-    turn =
-      database.change(rules.no_caller(), (state, tx) => take_turn(edit state, edit tx, command))
+    has_room = config.has_memory_for_growth()
+    turn = database.change(
+      rules.no_caller(),
+      (state, tx) => take_turn(edit state, edit tx, command, has_room),
+    )
     if turn is :ran(reply) { return reply }
   }
 }
 
-fn take_turn(edit state: State, edit tx: saved_state.Tx, command: Command) -> Turn {
+fn take_turn(edit state: State, edit tx: saved_state.Tx, command: Command, has_room: Bool) -> Turn {
   now = Clock.now()
   if state.machine.is_overdue(now) {
     time_out(edit state, edit tx)
     return :retracted_first
+  }
+
+  // A reservation only adds to the history as it ends, and that has to work even if other orders
+  // have filled the memory since. So it's as it begins that there has to be room.
+  if command is :reserve(id, _, _) and not has_room and state.order(id) is none {
+    fail Refusal.not_saved
+  }
+
+  if state.machine.has_lapsed_holds(now)
+      or (command is :count(id, _) | :retract(id) and state.machine.reservations.has(id)) {
+    tx.allow_when_full()
   }
 
   // Reservations expire in the command's own change. More of them can fall due during each wait for
