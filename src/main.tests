@@ -9,7 +9,7 @@ import ./client {
 }
 import ./model { Model }
 import ./requests { Request }
-import ./steps { SmallLoad, Step, Withdrawal, command_for, steps_for, tick }
+import ./steps { SmallLoad, Step, Withdrawal, command_for, phone_orders, steps_for, tick }
 
 with scenarios
 
@@ -912,6 +912,22 @@ test "whatever fails in the server, a withdrawal that's sent again is paid once"
   })
 }
 
+test "whatever fails in the server, a reserved order that's sent again is paid once" {
+  with_loaded_machine(() => {
+    steps = [reserve(1, 100), count(1, 100), present(1), take_bundle(1)]
+    replies = simulate(() => steps.map(step => send(step)))
+
+    fate = send(order(1), "after")
+    if replies[0].contains("reserved") { expect fate.ends_with("50x2") }
+    if replies[1].contains("stacked") { expect not fate.contains("reserved") }
+
+    for step in steps { _ = send(step, "after") }
+    expect send(order(1) + reservations(), "after")
+      == "order 1 for 100 taken 50x2\nfree 8 10 0 0; ids"
+    expect send(counters(), "after") == "cycle 1; 50x10: cassette 8 customer 2; 20x10: cassette 10"
+  })
+}
+
 test "a repeat isn't answered until the order that it repeats is on disk" {
   with_loaded_machine(() => {
     set_disk_fault(:slow(5s))
@@ -996,12 +1012,7 @@ fn expect_same_reply(edit model: Model, request: Request) {
 }
 
 // The server crashes after each step whose position is in `crashes`, and the model doesn't notice.
-test "the server agrees with the model, through crashes" (
-  first: SmallLoad,
-  plans: [Withdrawal; 6],
-  crashes: [u8; 3],
-) {
-  steps = [Step.load(first)] + steps_for(plans)
+fn expect_agreement(steps: [Step], crashes: [u8]) {
   with_server(() => {
     var model = Model()
     for at, step in steps {
@@ -1019,4 +1030,16 @@ test "the server agrees with the model, through crashes" (
 
     for query in model.all_queries() { expect_same_reply(edit model, :query(query)) }
   })
+}
+
+test "the server agrees with the model, through crashes" (
+  first: SmallLoad,
+  plans: [Withdrawal; 6],
+  crashes: [u8; 3],
+) {
+  expect_agreement([Step.load(first)] + steps_for(plans), crashes)
+}
+
+test "phone orders agree with the model, through crashes" (seed: u64, crashes: [u8; 3]) {
+  expect_agreement(phone_orders(seed), crashes)
 }

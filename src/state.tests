@@ -7,7 +7,7 @@ import ./model { Model }
 import ./money { Notes }
 import ./protocol
 import ./requests { Request }
-import ./steps { SmallLoad, Step, Withdrawal, command_for, steps_for, tick }
+import ./steps { SmallLoad, Step, Withdrawal, command_for, phone_orders, steps_for, tick }
 
 // The State beside the model. Each request and reply goes through the protocol's bytes.
 type Pair { state: State = State(), model: Model = Model(), now: Moment = Moment.epoch() }
@@ -49,12 +49,14 @@ fn Pair.compare(edit self) {
   }
 }
 
+fn Pair.take_step(edit self, step: Step) {
+  if step is :tick { @wait() }
+  if command_for(step) is some(command) { @run(command) }
+}
+
 fn expect_agreement(steps: [Step]) {
   var pair = Pair {}
-  for step in steps {
-    if step is :tick { pair.wait() }
-    if command_for(step) is some(command) { pair.run(command) }
-  }
+  for step in steps { pair.take_step(step) }
 }
 
 test "any steps agree with the model" (first: SmallLoad, steps: List<Step>) {
@@ -67,6 +69,62 @@ test "the model and the machine both refuse a 256th fault" {
 
 test "withdrawals with faults agree with the model" (first: SmallLoad, plans: [Withdrawal; 6]) {
   expect_agreement([Step.load(first)] + steps_for(plans))
+}
+
+// ## Reservations
+
+test "phone orders with faults agree with the model" (seed: u64) {
+  expect_agreement(phone_orders(seed))
+}
+
+test "those runs often give a reservation a new mix or end it, in each way that can happen" {
+  var seen = Map<Text, Int>()
+  for seed in 0..100 {
+    var pair = Pair {}
+    for step in phone_orders(u64(seed)) {
+      before = copy pair.state.machine.reservations
+      pair.take_step(step)
+      cause = if step is :load(_) { " by a load" } else { "" }
+      for id, held in before {
+        order = pair.state.order(id) else panic("an order was forgotten")
+        if order != held.as_order(id, :reserved) { seen.increment("{order.fate.name}{cause}") }
+      }
+    }
+  }
+
+  for outcome in [
+    "reserved", "broken", "reserved by a load", "broken by a load", "stacked", "ran_out", "jammed",
+    "power_lost", "canceled", "expired",
+  ] {
+    expect (seen.get(outcome) else 0) >= 5
+  }
+}
+
+test "the model and the machine both refuse a 256th reservation" {
+  var pair = Pair {}
+  pair.run(:load([Notes { denomination: 1, count: 65 }; 4]))
+  for id in 1..=256 {
+    request: Request = :command(:reserve(u64(id), 1, none))
+    expect pair.exchange(request) == pair.model.respond(request)
+  }
+
+  pair.compare()
+}
+
+test "a fault that's armed but doesn't strike costs a reserved order nothing" (seed: u64) {
+  var state = State()
+  far_off = Injection { fault: :runs_dry, motion: :pick, skip: 0xFFFF }
+  for step in phone_orders(seed).filter(step => step is not :inject(_, _, _) | :disarm) {
+    command = command_for(step) else continue
+    _ = state.run(:inject(far_off), Moment.epoch())
+    before = copy state.machine.reservations
+    _ = state.run(command, Moment.epoch()) catch _ { continue }
+    for id, held in before {
+      if command is :load(_) or command == :retract(id) { continue }
+      fate: Fate = if command == :count(id, held.amount) { :stacked } else { :reserved }
+      expect state.order(id) == held.as_order(id, fate)
+    }
+  }
 }
 
 // ## Full bundles

@@ -1,4 +1,5 @@
 // What generated runs are made of.
+import random
 import ./faults { Fault, Injection, Motion }
 import ./money { Notes, by_slot }
 import ./requests { Command }
@@ -70,4 +71,39 @@ pub fn steps_for(plans: [Withdrawal; 6]) -> List<Step> {
   }
 
   steps
+}
+
+// Random steps seldom have several reservations compete for the same notes either. This reserves
+// most of a small load, and then counts, cancels and reloads, with faults among the picks.
+pub fn phone_orders(seed: u64) -> List<Step> {
+  var rng = random.new(seed)
+  var steps: List<Step> = [random_load(edit rng)]
+  amounts = List.filled_by(6, _ => 1 + rng.below(20))
+  for turn in 0..12 {
+    id = 1 + rng.below(6)
+    amount = amounts[id - 1]
+    if turn < 5 or rng.below(4) == 0 {
+      steps.push(:reserve(id, amount, if rng.below(3) == 0 { 1 + rng.below(3) } else { none }))
+      continue
+    }
+
+    for _ in 0..rng.below(4) {
+      fault = [Fault.double, :double, :runs_dry, :runs_dry, :jam, :power_loss][rng.below(6)]
+      steps.push(:inject(fault, :pick, rng.below(3)))
+    }
+
+    other = 1 + rng.below(6)
+    steps.append([:count(id, amount), :present(id, 1 + rng.below(2))])
+    steps.push([Step.tick, :retract(other), :reserve(other, amounts[other - 1], 1)][rng.below(3)])
+    steps.append([:take_bundle(id), :disarm, :clear_jam, :restore_power])
+    if rng.below(4) == 0 { steps.push(random_load(edit rng)) }
+  }
+
+  steps
+}
+
+fn random_load(edit rng: random.Rng) -> Step {
+  var cassettes: SmallLoad = [(1, 1); 4]
+  for edit each in cassettes { each = (1 + rng.below(6), 1 + rng.below(6)) }
+  :load(cassettes)
 }

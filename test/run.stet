@@ -12,12 +12,14 @@ const orders_per_client = 4
 const fate_offset = 16
 const stacked: u8 = 1
 const taken: u8 = 3
+const reserved: u8 = 12
 
 fn main() {
   port = settings.port("PORT") else panic("PORT isn't set")
   first = start_server(port)
   operator = net.connect("127.0.0.1", port)
   check_largest_order(operator)
+  check_most_reservations(operator)
 
   load(operator, [10, 20, 50, 100])
   withdraw_at_once(port)
@@ -68,6 +70,26 @@ fn check_largest_order(server: net.Conn) {
   id = u64.max_value()
   if count(server, id, u32.max_value())[fate_offset] != stacked { panic("it wasn't stacked") }
   _ = call(server, 0x04, id.be_bytes())
+}
+
+// As many of the largest orders as can be reserved, through a load that gives each a new mix.
+fn check_most_reservations(server: net.Conn) {
+  ids = List.filled_by(255, index => u64.max_value() - 1 - u64(index))
+  for id in ids {
+    reply = call(server, 0x06, concat([id.be_bytes(), [0xFF; 8]]))
+    if reply[fate_offset] != reserved { panic("it wasn't reserved") }
+  }
+
+  load(server, [85_899_347, 85_899_346, 85_899_345, 85_899_344])
+  listed = call(server, 0x23, [])[12..]
+  if listed != concat([[255], ids.flat_map(id => copy id.be_bytes()[..])]) {
+    panic("the list is wrong")
+  }
+
+  for id in ids {
+    if count(server, id, u32.max_value())[fate_offset] != stacked { panic("it wasn't stacked") }
+    _ = call(server, 0x04, id.be_bytes())
+  }
 }
 
 // Every order is sent by two clients, and all the clients compete for the stacker.
