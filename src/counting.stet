@@ -2,7 +2,7 @@
 import ./cassette { Cassettes, is_clear, move_all, notes_in, only_move_onward, value_in }
 import ./faults { Faults }
 import ./mix { BundleSize, Mix, is_best, is_payable, is_permitted, max_bundle_size }
-import ./money { Amount, slot_count }
+import ./money { Amount, NotesBySlot, slot_count }
 import ./order { Fate }
 import ./reservations { Held, free_notes }
 
@@ -27,6 +27,9 @@ pub fn stack(
     value_in(cassettes, :stacker) == amount and stacked_count(cassettes) <= max_bundle_size
   }
 
+  // **Held notes.** A fault may waste them, but none is ever stacked.
+  claim stacks_only_free_notes(old cassettes, cassettes, held)
+
   // **Running out.** An order only fails for want of notes if no mix of the free ones makes it.
   claim if result is :ran_out {
     not can_pay_from_free(cassettes, amount, held) and is_clear(cassettes, :stacker)
@@ -43,6 +46,12 @@ pub fn stack(
     invariant completes(plan, cassettes, amount, held)
     invariant keeps_notes_inside(old cassettes, cassettes)
     invariant only_move_onward(old cassettes, cassettes)
+    invariant stacks_only_free_notes(old cassettes, cassettes, held)
+    invariant every each in 0..slot_count {
+      cassettes[each].count_in(:cassette) + cassettes[each].count_in(:stacker)
+        <= (old cassettes)[each].count_in(:cassette)
+    }
+
     invariant if (old faults).armed.is_empty() {
       faults.armed.is_empty() and is_picking(first_plan, plan, old cassettes, cassettes)
     }
@@ -83,6 +92,7 @@ fn replan(edit cassettes: Cassettes, amount: Amount, held: Held) -> Mix? {
   proved require fits(cassettes, amount)
   claim never panics
   claim notes_in(cassettes, :cassette) == notes_in(old cassettes, :cassette)
+  claim cassettes == old cassettes or is_clear(cassettes, :stacker)
   claim if result is some(plan) {
     completes(plan, cassettes, amount, held)
   } else {
@@ -127,15 +137,25 @@ pub spec fn can_pay(cassettes: Cassettes, amount: Amount) -> Bool {
   is_payable(notes_in(cassettes, :cassette), amount, 50)
 }
 
-pub spec fn can_pay_from_free(cassettes: Cassettes, amount: Amount, held: Held) -> Bool {
+spec fn can_pay_from_free(cassettes: Cassettes, amount: Amount, held: Held) -> Bool {
   is_payable(free_notes(cassettes, held), amount, 50)
 }
 
-// The best mix for the amount has gone from the cassettes to the stacker, and no other note has.
-pub spec fn picked_best_mix(before: Cassettes, after: Cassettes, amount: Amount) -> Bool {
+// The best mix of the supply has gone from the cassettes to the stacker, and no other note has.
+pub spec fn picked_best_mix(
+  before: Cassettes,
+  after: Cassettes,
+  supply: NotesBySlot,
+  amount: Amount,
+) -> Bool {
   any mix: Mix {
-    is_best(mix, notes_in(before, :cassette), amount, 50)
-      and is_picking(mix, [0, 0, 0, 0], before, after)
+    is_best(mix, supply, amount, 50) and is_picking(mix, [0, 0, 0, 0], before, after)
+  }
+}
+
+spec fn stacks_only_free_notes(before: Cassettes, after: Cassettes, held: Held) -> Bool {
+  every slot in 0..slot_count {
+    after[slot].count_in(:stacker) <= free_notes(before, held)[slot].count
   }
 }
 

@@ -1,24 +1,30 @@
 // What a command has to do, and what its reply has to say. A machine that did nothing would keep
 // all the promises, but not these. They're written from PROTOCOL.md, and none of this is run.
 import ./cassette { notes_in }
+import ./counting { can_pay }
 import ./machine { Machine }
+import ./mix { is_payable }
+import ./money { Amount }
 import ./order { Fate, OrderId }
 import ./refusal { Refusal }
 import ./requests { Command, Reply }
+import ./reservations { free_for }
 import ./state { State }
 
 // The only reasons to refuse a command.
 pub spec fn refusal_for(command: Command, state: State) -> Refusal? {
   machine = state.machine
   match command {
-    :count(id, amount) if state.recorded(id) is some(known) => if known.amount == amount {
-      none
-    } else {
-      :conflict
-    }
-    :load(_) | :count(_, _) if not machine.has_power => :no_power
-    :load(_) | :count(_, _) if machine.is_jammed => :jammed
+    :count(id, amount) | :reserve(id, amount, _)
+      if state.recorded(id) is some(known) and known.amount != amount => :conflict
+    :count(id, _) if state.recorded(id) is not none and not machine.reservations.has(id) => none
+    :reserve(id, _, _) if state.recorded(id) is not none => none
+    :load(_) | :count(_, _) | :reserve(_, _, _) if not machine.has_power => :no_power
+    :load(_) | :count(_, _) | :reserve(_, _, _) if machine.is_jammed => :jammed
     :load(_) | :count(_, _) if machine.latest?.fate is some(:stacked | :presented) => :busy
+    :reserve(_, _, _) if machine.reservations.size == 255 => :too_many_reservations
+    :count(id, amount) | :reserve(id, amount, _)
+      if state.recorded(id) is none and needs_held_notes(machine, id, amount) => :notes_held
     :inject(_) if machine.faults.armed.size == 255 => :too_many_faults
     else => none
   }
@@ -32,8 +38,24 @@ pub spec fn is_carried_out(command: Command, now: Moment, before: State, after: 
       machine.cycle == was.cycle + 1 and notes_in(machine.cassettes, :cassette) == notes
     :count(id, amount) if before.recorded(id) is none =>
       machine.latest is some(order) and order.id == id and order.amount == amount
-    :reserve(id, amount, _) if before.recorded(id) is none =>
-      after.recorded(id) is some(order) and order.id == id and order.amount == amount
+    :count(id, _) if was.reservations.get(id) is some(held) => machine.latest is some(order)
+      and order.id == id
+      and order.amount == held.amount
+      and (not was.faults.armed.is_empty()
+        or (order.fate is :stacked and order.bundle == held.bundle))
+    :reserve(id, amount, lifetime) if before.recorded(id) is none => changes_only_holds(
+      was, machine,
+    )
+      and after.recorded(id) is some(order)
+      and order.id == id
+      and order.amount == amount
+      and if machine.reservations.get(id) is some(held) {
+        if lifetime is some(wait) { held.expires_at == now + wait } else { held.expires_at is none }
+      } else {
+        order.fate is :unpayable
+      }
+    :retract(id) if was.reservations.has(id) =>
+      changes_only_holds(was, machine) and after.recorded(id)?.fate is some(:canceled)
     :present(id, timeout) if is_at(was, id, :stacked) => reaches(was, machine, id, :presented)
       and if timeout is some(wait) {
         machine.collect_by == now + wait
@@ -75,6 +97,24 @@ pub spec fn leaves_the_rest_alone(command: Command, before: Machine, after: Mach
     and (command is :inject(_) | :disarm or after.faults.armed == before.faults.armed)
 }
 
+// A reservation stands just as it is, whatever other orders come and go, until its own COUNT or
+// RETRACT. Only a LOAD, or a count while a fault is armed, can change its mix or break it.
+pub spec fn leaves_holds_alone(command: Command, before: Machine, after: Machine) -> Bool {
+  may_disturb =
+    command is :load(_) or (command is :count(_, _) and not before.faults.armed.is_empty())
+  every id: OrderId {
+    is_named = command is :count(named, _) | :reserve(named, _, _) | :retract(named) and named == id
+    may_disturb or is_named or after.reservations.get(id) == before.reservations.get(id)
+  }
+}
+
+// A reservation expires just if the time has reached its deadline.
+pub spec fn expires_on_time(now: Moment, before: Machine, after: Machine) -> Bool {
+  every id, held in before.reservations {
+    after.reservations.has(id) == (held.expires_at is not some(deadline) or now < deadline)
+  }
+}
+
 // An overdue bundle is retracted, and it takes an armed fault for that to go wrong. Without an
 // overdue bundle, nothing happens.
 pub spec fn times_out(now: Moment, before: Machine, after: Machine) -> Bool {
@@ -89,6 +129,16 @@ pub spec fn times_out(now: Moment, before: Machine, after: Machine) -> Bool {
   }
 }
 
+pub spec fn changes_only_holds(before: Machine, after: Machine) -> Bool {
+  after.cycle == before.cycle
+    and after.cassettes == before.cassettes
+    and after.latest == before.latest
+    and after.collect_by == before.collect_by
+    and after.faults == before.faults
+    and after.is_jammed == before.is_jammed
+    and after.has_power == before.has_power
+}
+
 pub spec fn loses_no_notes(before: Machine, after: Machine) -> Bool {
   every slot in 0..4 {
     after.cassettes[slot].count_in(:uncertain) == before.cassettes[slot].count_in(:uncertain)
@@ -99,7 +149,8 @@ pub spec fn loses_no_notes(before: Machine, after: Machine) -> Bool {
 pub spec fn is_true_reply(reply: Reply, command: Command, after: State) -> Bool {
   match command {
     :load(_) => reply == :counters(after.machine.cycle, after.machine.cassettes)
-    :count(id, _) | :present(id, _) | :take_bundle(id) | :retract(id) => reports(reply, id, after)
+    :count(id, _) | :reserve(id, _, _) | :present(id, _) | :take_bundle(id) | :retract(id) =>
+      reports(reply, id, after)
     else => reply is :sensors(_)
   }
 }
@@ -109,6 +160,11 @@ pub spec fn reports(reply: Reply, id: OrderId, state: State) -> Bool {
     some(order) => reply == :order(order)
     none => reply == :refused(:unknown_order)
   }
+}
+
+pub spec fn needs_held_notes(machine: Machine, id: OrderId, amount: Amount) -> Bool {
+  can_pay(machine.cassettes, amount)
+    and not is_payable(free_for(id, machine.cassettes, machine.reservations), amount, 50)
 }
 
 spec fn is_at(machine: Machine, id: OrderId, fate: Fate) -> Bool {

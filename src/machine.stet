@@ -1,16 +1,17 @@
 // The mechanism. Nothing here waits or uses a port, so each motion happens in one step.
 import server/store
 import ./cassette { Cassette, Cassettes, is_clear, move_all, notes_in, only_move_onward, value_in }
-import ./counting
+import ./counting { can_pay, picked_best_mix }
 import ./duties
 import ./faults { Faults, Injection, Motion }
-import ./mix { Mix, max_bundle_size }
+import ./mix { Mix, is_best, is_payable, is_permitted, max_bundle_size }
 import ./money { Amount, Notes, NotesBySlot, by_slot, slot_count }
 import ./order { Fate, Order, OrderId }
 import ./promises
 import ./refusal { Refusal }
 import ./reservations {
-  Reservation, Reservations, bundle_of, free_notes, held_by, max_reservations, release, settle,
+  Reservation, Reservations, are_backed, bundle_of, free_for, free_notes, held_by,
+  is_kept_or_broken, makes, max_reservations, release, settle,
 }
 
 pub type Machine {
@@ -44,6 +45,10 @@ pub type Machine {
   }
   // Whatever stops the machine also ends its order.
   claim if @latest is some(order) and order.fate.is_open { @has_power and not @is_jammed }
+  // Each reservation has its own notes in the cassettes, and hasn't been counted.
+  claim are_backed(@reservations, @cassettes, @cycle)
+  claim @reservations.size <= max_reservations
+  claim if @latest is some(order) { not @reservations.has(order.id) }
   // Whatever it's asked to do, notes only go where an order's fate says, and never come back.
   claim every method { promises.notes_go_where_the_fate_says(old self, self) }
   claim every method except [count] { promises.idle_notes_stay_put(old self, self) }
@@ -80,21 +85,94 @@ pub fn Machine.load(edit self, notes: NotesBySlot) -> Reservations {
 
 // Returns the cheapest mix of the free notes for a new order, or none if it's unpayable.
 fn Machine.choose_mix(self, amount: Amount) -> Mix? {
+  claim never panics
+  claim if can_pay(@cassettes, amount) and not is_payable(@free_notes(), amount, 50) {
+    fails Refusal.notes_held
+  } else {
+    succeeds and (result is none) == not can_pay(@cassettes, amount)
+  }
+
+  claim if succeeds and result is some(chosen) { is_best(chosen, @free_notes(), amount, 50) }
+
   if mix.choose(@free_notes(), u32(amount), max_bundle_size) is some(chosen) { return chosen }
   if @reservations.is_empty() { return none }
   _ = try mix.choose(notes_in(@cassettes, :cassette), u32(amount), max_bundle_size)
   fail Refusal.notes_held
 }
 
+// A reserved order gets the mix that it holds, even if another is now cheaper.
+fn Machine.first_plan(self, id: OrderId, amount: Amount) -> Mix? {
+  proved require if @reservations.get(id) is some(held) { held.amount == amount }
+  claim never panics
+  claim if succeeds and result is some(plan) {
+    free = free_for(id, @cassettes, @reservations)
+    is_permitted(plan, free, amount, 50)
+      and (@reservations.has(id) or is_best(plan, free, amount, 50))
+  }
+
+  claim fails == (not @reservations.has(id) and duties.needs_held_notes(self, id, amount))
+  claim if succeeds {
+    (result is none) == (not @reservations.has(id) and not can_pay(@cassettes, amount))
+  }
+
+  if @reservations.get(id) is some(held) { held.mix() } else { @choose_mix(amount) }
+}
+
 // Counts a new or reserved order, which becomes the latest. Returns the reservations that its
 // faults broke.
 pub fn Machine.count(edit self, id: OrderId, amount: Amount) -> Reservations {
+  proved require if @reservations.get(id) is some(held) { held.amount == amount }
   claim never panics
   claim if (old @faults).armed.is_empty() { duties.loses_no_notes(old self, self) }
   claim value_in(@cassettes, :customer) == value_in(old @cassettes, :customer)
+  claim if fails { identical(self, old self) }
+  claim if succeeds { not result.has(id) and not @reservations.has(id) }
+  claim if succeeds {
+    every other: OrderId {
+      other == id or is_kept_or_broken(other, old @reservations, @reservations, result)
+    }
+  }
+
+  // Without a fault, the other reservations stand, and the order gets its own mix or else the best.
+  claim if succeeds and (old @faults).armed.is_empty() {
+    every other: OrderId {
+      other == id or @reservations.get(other) == (old @reservations).get(other)
+    }
+  }
+
+  claim if succeeds
+      and (old @faults).armed.is_empty()
+      and (old @reservations).get(id) is some(held) {
+    @latest is some(order) and order.fate is :stacked and order.bundle == held.bundle
+  }
+
+  claim if succeeds
+      and (old @faults).armed.is_empty()
+      and not (old @reservations).has(id)
+      and @latest?.fate is some(:stacked) {
+    picked_best_mix(
+      old @cassettes,
+      @cassettes,
+      free_for(id, old @cassettes, old @reservations),
+      amount,
+    )
+  }
+
+  // With one, it still gets no held note, and only runs out if the free ones can't make it.
+  claim if succeeds {
+    free = free_for(id, old @cassettes, old @reservations)
+    every slot in 0..slot_count { @cassettes[slot].count_in(:stacker) <= free[slot].count }
+  }
+
+  claim if succeeds and @latest?.fate is some(:ran_out) {
+    not is_payable(free_for(id, @cassettes, old @reservations), amount, 50)
+  }
 
   @check_idle()
-  first_plan = release(edit @reservations, id).map(held => held.mix()) else @choose_mix(amount)
+  first_plan = @first_plan(id, amount)
+  _ = release(edit @reservations, id)
+  prove free_notes(@cassettes, held_by(@reservations))
+    == free_for(id, @cassettes, old @reservations)
   fate: Fate = match first_plan {
     some(plan) =>
       counting.stack(edit @cassettes, edit @faults, amount, plan, held_by(@reservations))
@@ -112,23 +190,22 @@ pub fn Machine.count(edit self, id: OrderId, amount: Amount) -> Reservations {
 
 // Holds notes for a new order. If it's unpayable, the machine doesn't keep it, but returns it.
 pub fn Machine.reserve(edit self, id: OrderId, amount: Amount, expires_at: Moment?) -> Order? {
+  proved require @latest?.id != some(id) and not @reservations.has(id)
+
   @check_running()
   if @reservations.size == max_reservations { fail Refusal.too_many_reservations }
+  free = @free_notes()
   chosen = @choose_mix(amount) else return Order {
     id,
     amount,
     fate: :unpayable,
     cycle: @cycle,
-    bundle: bundle_of([0, 0, 0, 0], @cassettes),
+    bundle: bundle_of([0, 0, 0, 0], free),
   }
 
-  @reservations[id] = Reservation {
-    amount,
-    cycle: @cycle,
-    bundle: bundle_of(chosen, @cassettes),
-    expires_at,
-  }
-
+  bundle = bundle_of(chosen, free)
+  prove makes(bundle, amount)
+  @reservations[id] = Reservation { amount, cycle: @cycle, bundle, expires_at }
   none
 }
 

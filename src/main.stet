@@ -16,7 +16,10 @@ import ./talk
 claim before State.run(_, _, now) inside talk.take_turn { last Clock.now returned now }
 
 claim before State.retract_if_overdue(_, now) inside talk.time_out { last Clock.now returned now }
-claim before State.expire(_, now) { last Clock.now returned now }
+
+// A reservation expires in either of those changes, and each claims the same of the time that it
+// uses.
+claim never uses State.expire except [talk.take_turn, talk.time_out]
 
 // Those are proved to keep deadlines, and no order is taken or timed out in any other way.
 claim never uses Machine.hand_over except [State.run]

@@ -1,9 +1,19 @@
 // What every saved change is proved to do, whichever request made it. None of this is run.
 import ./cassette { all_moved, is_clear, notes_in, only_move_onward, value_in }
 import ./counting { can_pay, picked_best_mix }
+import ./duties
 import ./machine { Machine }
+import ./mix { Mix, is_best, is_payable }
 import ./order { Fate, Order, OrderId }
+import ./reservations { free_for }
 import ./state { State }
+
+// A change may begin by expiring reservations. The rest of it keeps all the promises.
+pub spec fn are_kept_by_change(before: State, after: State) -> Bool {
+  any between: State {
+    only_expires(before, between) and are_all_kept(between, after)
+  }
+}
 
 pub spec fn are_all_kept(before: State, after: State) -> Bool {
   fates_only_advance(before, after)
@@ -14,24 +24,33 @@ pub spec fn are_all_kept(before: State, after: State) -> Bool {
     and unpaid_means_nothing_got_out(before, after)
     and deadline_stays_fixed(before.machine, after.machine)
     and refuses_only_the_unpayable(before, after)
+    and runs_out_honestly(before, after)
     and new_orders_are_as_counted(before, after)
+    and held_notes_go_to_no_other_order(before, after)
     and spares_scarce_notes(before, after)
+    and lifetimes_stay_fixed(before.machine, after.machine)
     and notes_stay_on_the_books(before, after)
     and closed_cycles_never_change(before, after)
 }
 
-// An order is never forgotten. Only its fate changes, and that never goes back or leaves a final
-// one.
+// An order is never forgotten. Once it's past being reserved, only its fate changes, and that never
+// goes back or leaves a final one. One that ends uncounted keeps its bundle and its cycle.
 pub spec fn fates_only_advance(before: State, after: State) -> Bool {
   every id: OrderId {
     if before.recorded(id) is some(was) {
       after.recorded(id) is some(now)
-        and now == Order { ..was, fate: now.fate }
-        and (now.fate == was.fate
-          or (was.fate is :stacked
-            and now.fate is :presented | :canceled | :jammed | :power_lost | :uncertain)
-          or (was.fate is :presented
-            and now.fate is :taken | :retracted | :uncollected | :uncertain))
+        and if was.fate is :reserved
+            and now.fate is :reserved | :stacked | :ran_out | :jammed | :power_lost {
+              now.id == was.id and now.amount == was.amount
+            } else {
+              now == Order { ..was, fate: now.fate }
+                and (now.fate == was.fate
+                  or (was.fate is :reserved and now.fate is :canceled | :broken)
+                  or (was.fate is :stacked
+                    and now.fate is :presented | :canceled | :jammed | :power_lost | :uncertain)
+                  or (was.fate is :presented
+                    and now.fate is :taken | :retracted | :uncollected | :uncertain))
+            }
     }
   }
 }
@@ -96,17 +115,19 @@ pub spec fn idle_notes_stay_put(before: Machine, after: Machine) -> Bool {
 // A bank gives the money back when an order ends unpaid, so the customer mustn't have it too. As an
 // order ends that way, nothing is left at the shutter, and the customer has gained nothing.
 // Whatever was at the shutter is in the retract bin, and no note of a counted bundle is uncertain.
+// An order that ends without ever being counted had no notes to let out.
 pub spec fn unpaid_means_nothing_got_out(before: State, after: State) -> Bool {
   (was, now) = (before.machine.cassettes, after.machine.cassettes)
   every id: OrderId {
     if after.recorded(id) is some(order)
         and says_unpaid(order.fate)
-        and before.recorded(id) != order {
+        and before.recorded(id) != order
+        and (after.machine.latest == order or not is_uncounted(before, id)) {
       is_clear(now, :shutter) and every slot in 0..4 {
         now[slot].count_in(:customer) == was[slot].count_in(:customer)
           and now[slot].count_in(:retract_bin)
             == was[slot].count_in(:retract_bin) + was[slot].count_in(:shutter)
-          and (before.recorded(id) is none
+          and (is_uncounted(before, id)
             or now[slot].count_in(:uncertain) == was[slot].count_in(:uncertain))
       }
     }
@@ -130,48 +151,102 @@ pub spec fn deadlines_are_kept(before: Machine, after: Machine, now: Moment) -> 
 }
 
 // A new order is unpayable exactly when no permitted mix of the notes in the cassettes makes it,
-// and then nothing moves. It only runs out if none of the rest does, and without a fault it can't
-// fail in any other way.
+// held notes included. Then nothing moves, and its bundle is empty.
 pub spec fn refuses_only_the_unpayable(before: State, after: State) -> Bool {
-  if after.machine.latest is some(order) and before.recorded(order.id) is none {
-    (order.fate is :unpayable) == not can_pay(before.machine.cassettes, order.amount)
-      and (order.fate is not :unpayable or after.machine.cassettes == before.machine.cassettes)
-      and (order.fate is not :ran_out or not can_pay(after.machine.cassettes, order.amount))
-      and (order.fate is :stacked | :unpayable or not before.machine.faults.armed.is_empty())
-  } else {
-    true
-  }
-}
-
-// An order only comes into being by being counted, in the current cycle and with no other order
-// open. Its bundle is what's in the stacker, and no note has come within the customer's reach.
-pub spec fn new_orders_are_as_counted(before: State, after: State) -> Bool {
   every id: OrderId {
     if before.recorded(id) is none and after.recorded(id) is some(order) {
-      after.machine.latest == order
-        and order.id == id
-        and before.machine.open_order() is none
-        and order.fate is :stacked | :unpayable | :ran_out | :jammed | :power_lost
-        and order.cycle == before.machine.cycle
-        and order.cycle == after.machine.cycle
-        and order.bundle == notes_in(after.machine.cassettes, :stacker)
-        and is_clear(after.machine.cassettes, :shutter)
-        and notes_in(after.machine.cassettes, :customer)
-          == notes_in(before.machine.cassettes, :customer)
+      (order.fate is :unpayable) == not can_pay(before.machine.cassettes, order.amount)
+        and (order.fate is not :unpayable
+          or (after.machine.cassettes == before.machine.cassettes
+            and order.bundle.all(notes => notes.count == 0)))
     }
   }
 }
 
-// Unless a fault is armed, a new order's bundle is the mix that best spares scarce notes.
-pub spec fn spares_scarce_notes(before: State, after: State) -> Bool {
-  if after.machine.latest is some(order)
-      and before.recorded(order.id) is none
-      and order.fate is :stacked
-      and before.machine.faults.armed.is_empty() {
-    picked_best_mix(before.machine.cassettes, after.machine.cassettes, order.amount)
-  } else {
-    true
+// An order only runs out if no permitted mix of the rest of the free notes makes it, and without a
+// fault a payable one can't fail in any way.
+pub spec fn runs_out_honestly(before: State, after: State) -> Bool {
+  order = just_counted(before, after) else return true
+  free = free_for(order.id, after.machine.cassettes, before.machine.reservations)
+  (order.fate is not :ran_out or not is_payable(free, order.amount, 50))
+    and (order.fate is :stacked | :unpayable or not before.machine.faults.armed.is_empty())
+}
+
+// An order comes into being, or stops being reserved, in one of two ways. Either it's counted, in
+// the current cycle and with no other order open. Then its bundle is what's in the stacker, and no
+// note has come within the customer's reach. Or else it has a fate that needs no count.
+pub spec fn new_orders_are_as_counted(before: State, after: State) -> Bool {
+  every id: OrderId {
+    if is_uncounted(before, id) and after.recorded(id) is some(order) {
+      order.id == id
+        and if after.machine.latest == order {
+          before.machine.open_order() is none
+            and order.fate is :stacked | :unpayable | :ran_out | :jammed | :power_lost
+            and order.cycle == before.machine.cycle
+            and order.cycle == after.machine.cycle
+            and order.bundle == notes_in(after.machine.cassettes, :stacker)
+            and is_clear(after.machine.cassettes, :shutter)
+            and notes_in(after.machine.cassettes, :customer)
+              == notes_in(before.machine.cassettes, :customer)
+        } else if before.recorded(id) is none {
+          order.cycle == before.machine.cycle
+            and after.machine.cassettes == before.machine.cassettes
+            and (order.fate is :unpayable or after.machine.reservations.has(id))
+        } else {
+          order.fate is :canceled | :broken or after.machine.reservations.has(id)
+        }
+    }
   }
+}
+
+// Whatever faults strike, an order gets no more from a slot than the other orders left free.
+pub spec fn held_notes_go_to_no_other_order(before: State, after: State) -> Bool {
+  order = just_counted(before, after) else return true
+  free = free_for(order.id, before.machine.cassettes, before.machine.reservations)
+  every slot in 0..4 { order.bundle[slot].count <= free[slot].count }
+}
+
+// A new order's bundle is the mix of the free notes that best spares scarce ones, unless it's
+// counted while a fault is armed.
+pub spec fn spares_scarce_notes(before: State, after: State) -> Bool {
+  (was, now) = (before.machine, after.machine)
+  every id: OrderId {
+    if before.recorded(id) is none and after.recorded(id) is some(order) {
+      free = free_for(id, was.cassettes, was.reservations)
+      match order.fate {
+        :reserved => any mix: Mix {
+          is_best(mix, free, order.amount, 50)
+            and every slot in 0..4 { order.bundle[slot].count == mix[slot] }
+        }
+        :stacked if was.faults.armed.is_empty() =>
+          picked_best_mix(was.cassettes, now.cassettes, free, order.amount)
+        else => true
+      }
+    }
+  }
+}
+
+// A reservation keeps its deadline, even if it's given a new mix.
+pub spec fn lifetimes_stay_fixed(before: Machine, after: Machine) -> Bool {
+  every id: OrderId {
+    if before.reservations.get(id) is some(was) and after.reservations.get(id) is some(now) {
+      now.expires_at == was.expires_at
+    }
+  }
+}
+
+// Some reserved orders may have become expired, and nothing else has changed.
+pub spec fn only_expires(before: State, after: State) -> Bool {
+  duties.changes_only_holds(before.machine, after.machine)
+    and (every cycle: u32 { after.counters_of(cycle) == before.counters_of(cycle) })
+    and every id: OrderId {
+      if before.machine.reservations.has(id) and not after.machine.reservations.has(id) {
+        before.recorded(id) is some(was) and after.recorded(id) == Order { ..was, fate: :expired }
+      } else {
+        after.recorded(id) == before.recorded(id)
+          and after.machine.reservations.get(id) == before.machine.reservations.get(id)
+      }
+    }
 }
 
 // Within a cycle, notes only move onward. The next one begins with every note in its cassette, and
@@ -199,7 +274,18 @@ pub spec fn closed_cycles_never_change(before: State, after: State) -> Bool {
 }
 
 // The fates that PROTOCOL.md marks "no" under Paid.
-spec fn says_unpaid(fate: Fate) -> Bool { fate is not :stacked | :presented | :taken | :uncertain }
+spec fn says_unpaid(fate: Fate) -> Bool {
+  fate is not :reserved | :stacked | :presented | :taken | :uncertain
+}
+
+spec fn is_uncounted(state: State, id: OrderId) -> Bool {
+  state.recorded(id) is none or state.machine.reservations.has(id)
+}
+
+// The order that this change counted, whether it was new or reserved.
+spec fn just_counted(before: State, after: State) -> Order? {
+  if after.machine.latest is some(order) and is_uncounted(before, order.id) { order } else { none }
+}
 
 spec fn is_stopped(machine: Machine) -> Bool { machine.is_jammed or not machine.has_power }
 

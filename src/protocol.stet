@@ -46,11 +46,13 @@ pub fn Header.payload_size(self) -> Size { @kind.payload_size }
 
 pub fn parse_request(header: Header, payload: [u8]) -> Request {
   require payload.size == header.payload_size()
-  claim if succeeds and header.kind is :count | :present | :retract | :take_bundle | :order {
+  claim if succeeds
+      and header.kind is :count | :reserve | :present | :retract | :take_bundle | :order {
     is_order_request(result, header.kind.code, payload)
   }
 
   claim if header.kind is :count { fails == (big_endian(payload[8..]) == 0) }
+  claim if header.kind is :reserve { fails == (big_endian(payload[8..12]) == 0) }
 
   var fields = cursor.new(payload)
   read_request(header.kind, edit fields) catch cursor.Error(_) {
@@ -179,6 +181,8 @@ spec fn is_order_request(request: Request, code: u8, payload: [u8]) -> Bool {
   (id, rest) = (big_endian(payload[..8]), big_endian(payload[8..]))
   match request {
     :command(:count(asked, amount)) => code == 0x02 and asked == id and amount == rest
+    :command(:reserve(asked, amount, _)) =>
+      code == 0x06 and asked == id and payload.size == 16 and amount == big_endian(payload[8..12])
     :command(:present(asked, _)) => code == 0x03 and asked == id
     :command(:retract(asked)) => code == 0x04 and asked == id
     :command(:take_bundle(asked)) => code == 0x10 and asked == id

@@ -33,7 +33,7 @@ pub State is saved_state.Stored {
     orders_are_fixed = after.past_orders.all_old_rows(before.past_orders, _ => false)
     tx.guard_rule("a past order is never changed or forgotten", orders_are_fixed)
 
-    proved require promises.are_all_kept(before, after)
+    proved require promises.are_kept_by_change(before, after)
   }
 }
 
@@ -42,6 +42,11 @@ pub fn State.new() -> State { State {} }
 // Returns none if a power loss struck the command, which is then never answered.
 pub fn State.run(edit self, command: Command, now: Moment) -> Reply? {
   proved require not @machine.is_overdue(now)
+  proved require every _, held in @machine.reservations {
+    held.expires_at is not some(deadline) or now < deadline
+  }
+
+  claim promises.are_all_kept(old self, self)
   claim if succeeds { promises.deadlines_are_kept(old @machine, @machine, now) }
   claim if duties.refusal_for(command, old self) is some(reason) {
     fails reason and identical(self, old self)
@@ -51,6 +56,7 @@ pub fn State.run(edit self, command: Command, now: Moment) -> Reply? {
 
   claim if succeeds { duties.is_carried_out(command, now, old self, self) }
   claim if succeeds { duties.stops_only_when_told(command, old @machine, @machine) }
+  claim if succeeds { duties.leaves_holds_alone(command, old @machine, @machine) }
   claim if succeeds {
     duties.leaves_the_rest_alone(command, old @machine, @machine)
   }
@@ -79,6 +85,7 @@ fn State.apply(edit self, command: Command, now: Moment) {
   claim if succeeds { promises.deadlines_are_kept(old @machine, @machine, now) }
   claim if succeeds { duties.is_carried_out(command, now, old self, self) }
   claim if succeeds { duties.stops_only_when_told(command, old @machine, @machine) }
+  claim if succeeds { duties.leaves_holds_alone(command, old @machine, @machine) }
   claim if succeeds {
     duties.leaves_the_rest_alone(command, old @machine, @machine)
   }
@@ -113,6 +120,9 @@ pub fn State.retract_if_overdue(edit self, now: Moment) {
 }
 
 pub fn State.expire(edit self, now: Moment) {
+  claim promises.only_expires(old self, self)
+  claim duties.expires_on_time(now, old @machine, @machine)
+
   expired = @machine.expire(now)
   @record_ended(expired, :expired)
 }
@@ -129,6 +139,11 @@ fn State.load(edit self, notes: NotesBySlot) {
 
 fn State.count(edit self, id: OrderId, amount: Amount) {
   claim if succeeds { promises.are_all_kept(old self, self) }
+  claim if duties.refusal_for(:count(id, amount), old self) is some(reason) {
+    fails reason and identical(self, old self)
+  } else {
+    succeeds
+  }
 
   if @is_repeat(id, amount) and not @machine.reservations.has(id) { return }
   previous = @machine.latest
@@ -138,6 +153,14 @@ fn State.count(edit self, id: OrderId, amount: Amount) {
 }
 
 fn State.reserve(edit self, id: OrderId, amount: Amount, expires_at: Moment?) {
+  claim if succeeds { promises.are_all_kept(old self, self) }
+  claim duties.leaves_holds_alone(:reserve(id, amount, none), old @machine, @machine)
+  claim if duties.refusal_for(:reserve(id, amount, none), old self) is some(reason) {
+    fails reason and identical(self, old self)
+  } else {
+    succeeds
+  }
+
   if @is_repeat(id, amount) { return }
   if @machine.reserve(id, amount, expires_at) is some(unpayable) {
     @past_orders.insert(id, unpayable)
@@ -145,11 +168,23 @@ fn State.reserve(edit self, id: OrderId, amount: Amount, expires_at: Moment?) {
 }
 
 fn State.retract(edit self, id: OrderId) {
+  claim promises.are_all_kept(old self, self)
+
   if @is_latest(id) { return @machine.retract() }
   if @machine.cancel(id) is some(canceled) { @past_orders.insert(id, canceled) }
 }
 
 fn State.record_ended(edit self, ended: Reservations, fate: Fate) {
+  claim identical(@machine, old @machine) and identical(@closed_cycles, old @closed_cycles)
+  claim every id: OrderId {
+    @past_orders.row(id)
+      == if ended.get(id) is some(held) {
+        some(held.as_order(id, fate))
+      } else {
+        (old @past_orders).row(id)
+      }
+  }
+
   for id, each in ended { @past_orders.insert(id, each.as_order(id, fate)) }
 }
 

@@ -74,6 +74,8 @@ fn run_command(command: Command) -> Reply? {
 }
 
 fn take_turn(edit state: State, edit tx: saved_state.Tx, command: Command, has_room: Bool) -> Turn {
+  claim before State.expire(_, time) { last Clock.now returned time }
+
   now = Clock.now()
   if state.machine.is_overdue(now) {
     time_out(edit state, edit tx)
@@ -115,6 +117,8 @@ fn enforce_deadline() {
 }
 
 fn time_out(edit state: State, edit tx: saved_state.Tx) {
+  claim before State.expire(_, time) { last Clock.now returned time }
+
   tx.allow_when_full()  // Queries have to wait for this change too.
   now = Clock.now()
   state.expire(now)
