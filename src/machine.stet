@@ -10,7 +10,7 @@ import ./order { Fate, Order, OrderId }
 import ./promises
 import ./refusal { Refusal }
 import ./reservations {
-  Reservation, Reservations, are_backed, bundle_of, free_for, free_notes, held_by,
+  Reservation, Reservations, are_backed, bundle_of, cannot_be_paid, free_for, free_notes, held_by,
   is_kept_or_broken, makes, max_reservations, release, settle,
 }
 
@@ -77,6 +77,8 @@ fn Machine.check_idle(self) {
 // Exchanges all the cassettes and empties the bins, which begins a new cycle. Returns the
 // reservations that it broke.
 pub fn Machine.load(edit self, notes: NotesBySlot) -> Reservations {
+  claim if succeeds { cannot_be_paid(result, @free_notes()) }
+
   @check_idle()
   @cycle += 1
   @cassettes = by_slot(slot => Cassette(notes[slot]))
@@ -126,6 +128,7 @@ pub fn Machine.count(edit self, id: OrderId, amount: Amount) -> Reservations {
   claim if (old @faults).armed.is_empty() { duties.loses_no_notes(old self, self) }
   claim value_in(@cassettes, :customer) == value_in(old @cassettes, :customer)
   claim if fails { identical(self, old self) }
+  claim if succeeds { cannot_be_paid(result, @free_notes()) }
   claim if succeeds { not result.has(id) and not @reservations.has(id) }
   claim if succeeds {
     every other: OrderId {

@@ -29,6 +29,7 @@ pub spec fn are_all_kept(before: State, after: State) -> Bool {
     and held_notes_go_to_no_other_order(before, after)
     and spares_scarce_notes(before, after)
     and lifetimes_stay_fixed(before.machine, after.machine)
+    and breaks_only_the_unpayable(before, after)
     and notes_stay_on_the_books(before, after)
     and closed_cycles_never_change(before, after)
 }
@@ -222,6 +223,20 @@ pub spec fn spares_scarce_notes(before: State, after: State) -> Bool {
           picked_best_mix(was.cassettes, now.cassettes, free, order.amount)
         else => true
       }
+    }
+  }
+}
+
+// A reservation is only broken if no permitted mix of the notes that are left free makes it.
+pub spec fn breaks_only_the_unpayable(before: State, after: State) -> Bool {
+  every id: OrderId {
+    if before.machine.reservations.get(id) is some(held)
+        and after.recorded(id)?.fate is some(:broken) {
+      not is_payable(
+        free_for(id, after.machine.cassettes, after.machine.reservations),
+        held.amount,
+        50,
+      )
     }
   }
 }

@@ -1,6 +1,6 @@
 // The notes that are held for reserved orders. A held note stays in its cassette.
 import ./cassette { Cassettes, notes_in }
-import ./mix { Mix, is_permitted, max_bundle_size }
+import ./mix { Mix, is_payable, is_permitted, max_bundle_size }
 import ./money { Amount, Notes, NotesBySlot, Slot, by_slot, slot_count }
 import ./order { Fate, Order, OrderId }
 
@@ -90,6 +90,7 @@ pub fn settle(edit reservations: Reservations, cassettes: Cassettes, cycle: u32)
     is_kept_or_broken(id, old reservations, reservations, result)
   }
 
+  claim cannot_be_paid(result, free_notes(cassettes, held_by(reservations)))
   claim if are_backed(old reservations, cassettes, cycle) {
     identical(reservations, old reservations) and result.is_empty()
   }
@@ -135,6 +136,7 @@ pub fn settle(edit reservations: Reservations, cassettes: Cassettes, cycle: u32)
 
     invariant every _, done in settled { done.cycle == cycle and is_whole(done, cassettes) }
     invariant settled.size + broken.size + _rest.size() <= reservations.size
+    invariant cannot_be_paid(broken, free)
     invariant every key: OrderId {
       if _rest.has(key) {
         not settled.has(key) and not broken.has(key)
@@ -159,6 +161,7 @@ pub fn settle(edit reservations: Reservations, cassettes: Cassettes, cycle: u32)
 
 fn cheapest_bundle(free: NotesBySlot, amount: Amount) -> NotesBySlot? {
   claim never panics
+  claim (result is not none) == is_payable(free, amount, 50)
   claim if result is some(bundle) {
     makes(bundle, amount) and every slot in 0..slot_count {
       bundle[slot].denomination == free[slot].denomination
@@ -219,6 +222,10 @@ spec fn is_whole(reservation: Reservation, cassettes: Cassettes) -> Bool {
 pub spec fn makes(bundle: NotesBySlot, amount: Amount) -> Bool {
   bundle.sum(notes => notes.count * notes.denomination) == amount
     and bundle.sum(notes => notes.count) <= 50
+}
+
+pub spec fn cannot_be_paid(broken: Reservations, free: NotesBySlot) -> Bool {
+  every _, each in broken { not is_payable(free, each.amount, 50) }
 }
 
 // A reservation keeps its amount and its deadline, or else it's broken just as it was. None is lost

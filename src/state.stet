@@ -138,6 +138,15 @@ fn State.load(edit self, notes: NotesBySlot) {
 }
 
 fn State.count(edit self, id: OrderId, amount: Amount) {
+  // The slowest promises are proved first, each on its own.
+  claim if succeeds { promises.fates_only_advance(old self, self) }
+  claim if succeeds { promises.pays_only_stacked_orders(old self, self) }
+  claim if succeeds { promises.unpaid_means_nothing_got_out(old self, self) }
+  claim if succeeds { promises.refuses_only_the_unpayable(old self, self) }
+  claim if succeeds { promises.runs_out_honestly(old self, self) }
+  claim if succeeds { promises.breaks_only_the_unpayable(old self, self) }
+  claim if succeeds { promises.new_orders_are_as_counted(old self, self) }
+  claim if succeeds { promises.spares_scarce_notes(old self, self) }
   claim if succeeds { promises.are_all_kept(old self, self) }
   claim if duties.refusal_for(:count(id, amount), old self) is some(reason) {
     fails reason and identical(self, old self)
