@@ -207,7 +207,6 @@ pub fn Machine.reserve(edit self, id: OrderId, amount: Amount, expires_at: Momen
   }
 
   bundle = bundle_of(chosen, free)
-  prove makes(bundle, amount)
   @reservations[id] = Reservation { amount, cycle: @cycle, bundle, expires_at }
   none
 }

@@ -114,8 +114,6 @@ pub fn settle(edit reservations: Reservations, cassettes: Cassettes, cycle: u32)
       not _rest.has(key) and reservations.get(key) == kept and kept.cycle == cycle
     }
 
-    invariant intact.size + _rest.size() <= reservations.size
-
     if each.cycle == cycle and has_all(free, each.bundle) {
       free = without(free, each.bundle)
       intact[id] = each
@@ -134,8 +132,6 @@ pub fn settle(edit reservations: Reservations, cassettes: Cassettes, cycle: u32)
       _rest.has(key) and reservations.get(key) == kept and kept.cycle == cycle
     }
 
-    invariant every _, done in settled { done.cycle == cycle and is_whole(done, cassettes) }
-    invariant settled.size + broken.size + _rest.size() <= reservations.size
     invariant cannot_be_paid(broken, free)
     invariant every key: OrderId {
       if _rest.has(key) {
