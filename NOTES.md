@@ -1,7 +1,10 @@
 # Notes
 
 ## Open questions
-None.
+- **What should a full memory do to reservations?** The history can fill it, and rule 8 promises a
+  reserved order its notes whatever orders came between. So one that's already reserved can still be
+  counted, be canceled or expire then. To keep that bounded, a new RESERVE gets not_saved once 70% of
+  the memory limit is used, ahead of its other refusals.
 
 ## Settled questions
 SPEC.md is a short brief. The owner has accepted these eight readings of it.
@@ -58,8 +61,6 @@ PROTOCOL.md gives each request's rules. These are the ones that a caller is leas
   order's bundle can change, or it can end as broken. Its age and its deadline never change.
 - An order that ends without being counted keeps the bundle and the cycle that it last had.
 - Repeating RESERVE doesn't lengthen a lifetime.
-- A new RESERVE gets not_saved once 70% of the memory limit is used. An order that's already reserved
-  can still be counted, be canceled or expire when the memory is full.
 - A power loss that strikes a request closes its connection with no reply.
 - A bundle that's at the shutter, or on its way there or back, becomes uncertain if the machine stops.
 - Uncertain notes are never found again. They stay in their cycle's counters.

@@ -27,6 +27,7 @@ closed with no reply, since a web page could have opened it.
 | `03` | PRESENT | order id u64, timeout u32 in milliseconds, or 0 for none | ORDER |
 | `04` | RETRACT | order id u64 | ORDER |
 | `05` | CLEAR_JAM | none | SENSORS |
+| `06` | RESERVE | order id u64, amount u32 (not 0), lifetime u32 in milliseconds, or 0 for none | ORDER |
 | `10` | TAKE | order id u64 | ORDER |
 | `11` | INJECT | fault u8, motion u8, skip u16 | SENSORS |
 | `12` | DISARM | none | SENSORS |
@@ -34,18 +35,21 @@ closed with no reply, since a web page could have opened it.
 | `20` | GET_SENSORS | none | SENSORS |
 | `21` | GET_COUNTERS | cycle u32, or 0 for the current one | COUNTERS |
 | `22` | GET_ORDER | order id u64 | ORDER |
+| `23` | GET_RESERVATIONS | none | RESERVATIONS |
 
 **LOAD** exchanges all four cassettes and empties the bins. That begins a new *cycle*, with fresh
 counters, and the old cycle's can still be read. An unused slot is all zeros. Slots may share a
 denomination.
 
 **COUNT** begins an order, and picks its notes into the stacker. You choose the id, which is
-remembered forever. If it's already known, nothing moves, and the reply is the order as it stands.
-An order gets one attempt, so to try again after one has failed, use a new id.
+remembered forever. If it's already known, and isn't reserved, nothing moves, and the reply is the
+order as it stands. An order gets one attempt, so to try again after one has failed, use a new id.
 
-A mix is *permitted* if it has at most 50 notes, and the cassettes hold them. Each note costs one
-over the number of its denomination that are left, and the machine takes the cheapest mix. Ties go
-to the mix with fewer notes, and then to the one that takes more from earlier slots.
+A mix is *permitted* if it has at most 50 notes, and the cassettes hold them. A cassette's *free*
+notes are its notes less those that are held for reservations, and never below zero. Each note costs
+one over the number of its denomination that are free, and the machine takes the cheapest mix of the
+free notes. Ties go to the mix with fewer notes, and then to the one that takes more from earlier
+slots. If it would take held notes to make a new order's amount, that's refused as notes_held.
 
 **PRESENT** moves a stacked bundle to the shutter. **TAKE** plays the customer, who takes all of a
 presented bundle. **RETRACT** moves a stacked bundle to the reject bin, or a presented one to the
@@ -54,6 +58,31 @@ stands. So each of them is safe to repeat.
 
 If a presented bundle isn't taken within its timeout, the machine retracts it. Repeating PRESENT
 doesn't extend the time.
+
+## Reservations
+**RESERVE** begins an order that holds the cheapest mix, to be counted later. Nothing moves, so it
+works while another order is open. It shares COUNT's ids, so a known id gets the order as it stands,
+with no longer life, or conflict. A new one is refused with no_power, then jammed, then
+too_many_reservations, and then notes_held.
+
+A reserved order isn't open, and SENSORS and COUNTERS count its notes as in their cassette. It
+outlasts jams, power losses and restarts.
+
+| At | A reserved order |
+|-|-|
+| its COUNT | frees its notes and picks that very mix, even if another is now cheaper. It then goes on like any order, and its lifetime no longer matters. If that's refused, the reservation stands. |
+| its PRESENT or TAKE | is left alone |
+| its RETRACT | ends as canceled, even on a stopped machine. That's no motion, so no fault strikes. |
+| the end of its lifetime | ends as expired, even with the power off. That follows the clock as a bundle's timeout does. |
+| LOAD | holds the cheapest mix of the new free notes and takes the new cycle, or ends as broken. The oldest goes first. |
+
+Faults take no heed of holds, so a double or a dry cassette can use up held notes. Whenever a count
+ends, the machine goes through the reservations, oldest first. Each keeps its mix if the cassettes
+have it, beyond what older ones kept. Then each of the rest, oldest first, holds the cheapest mix of
+the free notes, or ends as broken if there's none.
+
+A new mix changes neither a reservation's age nor its deadline. One that ends uncounted frees its
+notes, and keeps the bundle and the cycle that it last had.
 
 ## Faults
 Nothing goes wrong unless you inject it, so a test is repeatable. **INJECT** arms a fault, which lets
@@ -73,8 +102,9 @@ successive motions, oldest first. **DISARM** drops all those that haven't struck
 | 3 | jam | The machine stops until **CLEAR_JAM**. |
 | 4 | power_loss | The machine stops until **POWER** 1. |
 
-Only a pick can have faults 1 and 2. As soon as a cassette has too few notes for the plan, the machine chooses a new mix for the rest of
-the amount. If there's none, it moves the stacked notes to the reject bin and starts again.
+Only a pick can have faults 1 and 2. As soon as a cassette has too few free notes for the plan, the
+machine chooses a new mix for the rest of the amount. If there's none, it moves the stacked notes to
+the reject bin and starts again.
 
 If a power loss strikes a request, the server closes that connection with no reply, and doesn't run
 the requests after it. Connect again and ask for the order. **POWER** 0 cuts the power at once, and
@@ -95,23 +125,28 @@ uncertain.
 ### ORDER, `A2`
 The id u64, the amount u32, the fate u8, and the cycle u32 in which it was counted. Then its bundle:
 for each of the 4 slots, the denomination u32 and the notes u16. Those are the notes that were in
-the stacker when counting ended, which fall short of the amount if a fault stopped it. **Look at the fate,** since an order that has failed gets this reply too.
+the stacker when counting ended, which fall short of the amount if a fault stopped it. An order that
+was reserved and hasn't been counted has the cycle and the notes that it holds, or last held. **Look
+at the fate,** since an order that has failed gets this reply too.
 
 | Fate | Name | Meaning | Paid |
 |-|-|-|-|
 | 1 | stacked | Counted, and waiting to be presented | not yet |
 | 2 | presented | At the shutter | not yet |
 | 3 | taken | The customer took it | yes |
-| 4 | canceled | Retracted before it was presented | no |
+| 4 | canceled | Retracted before it was presented, or while it was reserved | no |
 | 5 | retracted | Retracted from the shutter | no |
 | 6 | uncollected | Retracted from the shutter at its timeout | no |
-| 7 | unpayable | No permitted mix makes the amount, and nothing moved | no |
-| 8 | ran_out | Faults used up notes, and no permitted mix of the rest makes it | no |
+| 7 | unpayable | No permitted mix makes the amount, even with held notes, and nothing moved | no |
+| 8 | ran_out | Faults used up notes, and no permitted mix of the free ones makes it | no |
 | 9 | jammed | A jam ended it inside the machine | no |
 | 10 | power_lost | A power loss ended it inside the machine | no |
 | 11 | uncertain | The machine stopped with the bundle near the shutter | maybe |
+| 12 | reserved | Its notes are held in the cassettes | not yet |
+| 13 | expired | Its lifetime ended while it was reserved | no |
+| 14 | broken | A fault or a LOAD took its held notes, and no permitted mix of the free ones makes it | no |
 
-An order is *open* while it's stacked or presented. Every other fate is final.
+An order is *open* while it's stacked or presented. Every other fate but reserved is final.
 
 ### SENSORS, `A0`
 | Type | Field |
@@ -140,6 +175,10 @@ loaded.
 | retract bin | were presented, and pulled back |
 | uncertain | are somewhere that the machine can't tell |
 
+### RESERVATIONS, `A3`
+Each of the 4 slots' free notes as a u16, the number of reserved orders as a u8, and their ids as
+u64s, oldest first.
+
 ### REFUSED, `EE`
 One u8, the reason. A refused request has no effect, except that `not_saved` may have had.
 
@@ -147,14 +186,16 @@ One u8, the reason. A refused request has no effect, except that `not_saved` may
 |-|-|-|
 | 1 | bad_frame | The marker, the code or the size is wrong. The server then closes the connection. |
 | 2 | bad_value | A field is out of range. |
-| 3 | not_saved | The server's own disk or memory failed, or it's shutting down, so the outcome is unknown. A query gets this too, if it finds a timeout that can't be saved. |
+| 3 | not_saved | The server's own disk or memory failed, or it's shutting down, so the outcome is unknown. A query gets this too, if it finds a timeout or an expiry that can't be saved. |
 | 4 | unknown_cycle | That cycle hasn't begun. |
 | 5 | unknown_order | No order has that id. |
 | 6 | conflict | That id was used for another amount. |
 | 7 | busy | An order's bundle is still in the machine. |
 | 8 | too_many_faults | 255 faults are armed already. |
-| 9 | jammed | A jam has to be cleared before a LOAD or a new COUNT. |
-| 10 | no_power | The power has to be on for a LOAD or a new COUNT. |
+| 9 | jammed | A jam has to be cleared before a LOAD, a new order, or a reserved order's COUNT. |
+| 10 | no_power | The power has to be on for the same requests. |
+| 11 | too_many_reservations | 255 orders are reserved already. |
+| 12 | notes_held | No permitted mix of the free notes makes the amount, but one would with the held notes. The id isn't recorded. |
 
 ## An example
 With a hundred 50s and a hundred 20s loaded, order 7 asks for 120, and gets two 50s and a 20.
