@@ -1,13 +1,15 @@
 # Notes
 
 ## Open questions
-- **What should a full memory do to reservations?** The history can fill it, and rule 8 promises a
-  reserved order its notes whatever orders came between. So one that's already reserved can still be
-  counted, be canceled or expire then. To keep that bounded, a new RESERVE gets not_saved once 70% of
-  the memory limit is used, ahead of its other refusals.
+- **Should PURGE take notes that are held for reservations?** Its ticket says to bring the cassette
+  down to the level, and doesn't mention them. But rules 7 and 8 promise a reserved order its notes
+  unless a fault strikes or the cassettes are exchanged, and PURGE is neither. So it takes only free
+  notes. If more are held than the level, it stops at the held ones, with no refusal, and its reply
+  shows more than was asked for. With 10×50 loaded and two held, PURGE to 0 leaves two. To empty that
+  cassette, RETRACT the reservation and PURGE again. Taking them would need an exception to rule 8.
 
 ## Settled questions
-SPEC.md is a short brief. The owner has accepted these eight readings of it.
+SPEC.md is a short brief. The owner has accepted these nine readings of it.
 
 - **What is a "permitted" mix?** At most 50 notes, from four cassettes, with no more from a cassette
   than it holds.
@@ -25,6 +27,10 @@ SPEC.md is a short brief. The owner has accepted these eight readings of it.
   bytes an order. Once three quarters of the memory limit is used, LOAD and new COUNTs get not_saved.
 - **What follows cycle 4,294,967,295?** Nothing. The protocol has no refusal for it, so that LOAD would
   close its connection and change nothing. All the cycles before it would have to fit in memory first.
+- **What should a full memory do to reservations?** The history can fill it, and rule 8 promises a
+  reserved order its notes whatever orders came between. So one that's already reserved can still be
+  counted, be canceled or expire then. To keep that bounded, a new RESERVE gets not_saved once 70% of
+  the memory limit is used, ahead of its other refusals.
 
 ## Rules that must always hold
 1. A bundle that's presented totals exactly the amount that was asked for.
@@ -40,6 +46,10 @@ SPEC.md is a short brief. The owner has accepted these eight readings of it.
    none is held twice, and no other order is given one.
 8. Unless a fault strikes or the cassettes are exchanged, a reserved order that's counted in time gets
    its notes, whatever orders came between.
+9. Every note that PURGE takes out is counted in the reject bin. None reaches the shutter or becomes
+   uncertain.
+10. PURGE never takes a cassette below the level that was asked for, and leaves the cycle and the other
+    slots' counters as they were.
 
 ## Other rules
 PROTOCOL.md gives each request's rules. These are the ones that a caller is least likely to expect.
@@ -51,8 +61,8 @@ PROTOCOL.md gives each request's rules. These are the ones that a caller is leas
 - A command is timed when it gets its turn at the machine. One that gets it at or after a bundle's
   deadline finds the bundle retracted, even if the PRESENT hasn't been answered yet. Likewise, it finds
   a reservation expired.
-- If a LOAD, a COUNT or a RESERVE could be refused for several reasons, no_power comes first, then
-  jammed, then busy or too_many_reservations, and notes_held last.
+- If a LOAD, a PURGE, a COUNT or a RESERVE could be refused for several reasons, no_power comes first,
+  then jammed, then busy or too_many_reservations, and notes_held last.
 - A new order that's refused isn't recorded, so its id can be sent again. If a reserved order's COUNT
   is refused, the reservation stands.
 - A reserved order isn't open. It doesn't hold up LOAD or other orders, it outlasts jams, power losses
@@ -67,3 +77,7 @@ PROTOCOL.md gives each request's rules. These are the ones that a caller is leas
 - The customer takes a whole bundle or none of it, and the bins never fill.
 - A stacked bundle waits, and holds up other orders, until it's presented or retracted.
 - LOAD and INJECT have no id, so repeating one begins another cycle or arms another fault.
+- PURGE has no id either, and goes by the cassette as it is. So a repeat only moves notes if a LOAD
+  came between, or if held ones have been freed.
+- A PURGE of a slot that doesn't exist is bad_value, even on a stopped or busy machine.
+- PURGE is no motion. No fault strikes it, and it uses up none of a fault's skip.
