@@ -28,6 +28,7 @@ closed with no reply, since a web page could have opened it.
 | `04` | RETRACT | order id u64 | ORDER |
 | `05` | CLEAR_JAM | none | SENSORS |
 | `06` | RESERVE | order id u64, amount u32 (not 0), lifetime u32 in milliseconds, or 0 for none | ORDER |
+| `07` | PURGE | slot u8, from 1 to 4, level u16 | COUNTERS |
 | `10` | TAKE | order id u64 | ORDER |
 | `11` | INJECT | fault u8, motion u8, skip u16 | SENSORS |
 | `12` | DISARM | none | SENSORS |
@@ -40,6 +41,15 @@ closed with no reply, since a web page could have opened it.
 **LOAD** exchanges all four cassettes and empties the bins. That begins a new *cycle*, with fresh
 counters, and the old cycle's can still be read. An unused slot is all zeros. Slots may share a
 denomination.
+
+**PURGE** runs one cassette down to `level` notes, by moving the rest to the reject bin, however many
+they are. If it's already that low, or its slot is unused or not yet loaded, nothing moves, so a repeat
+is safe. Notes that are held for reservations count toward the level, but are never purged. **If more
+are held than the level, the cassette keeps just those,** so look at the reply to see what's left.
+
+The cycle goes on, and sensors and later mixes go by the notes that are left. PURGE is no motion, so no
+fault strikes it, and it uses up none of a fault's skip. Any other slot number is bad_value. After
+that, like LOAD, it's refused with no_power, then jammed, then busy, even if nothing would move.
 
 **COUNT** begins an order, and picks its notes into the stacker. You choose the id, which is
 remembered forever. If it's already known, and isn't reserved, nothing moves, and the reply is the
@@ -75,6 +85,7 @@ outlasts jams, power losses and restarts.
 | its RETRACT | ends as canceled, even on a stopped machine. That's no motion, so no fault strikes. |
 | the end of its lifetime | ends as expired, even with the power off. That follows the clock as a bundle's timeout does. |
 | LOAD | holds the cheapest mix of the new free notes and takes the new cycle, or ends as broken. The oldest goes first. |
+| PURGE | keeps its mix, since only free notes are purged |
 
 Faults take no heed of holds, so a double or a dry cassette can use up held notes. Whenever a count
 ends, the machine goes through the reservations, oldest first. Each keeps its mix if the cassettes
@@ -192,7 +203,7 @@ One u8, the reason. A refused request has no effect, except that `not_saved` may
 | 6 | conflict | That id was used for another amount. |
 | 7 | busy | An order's bundle is still in the machine. |
 | 8 | too_many_faults | 255 faults are armed already. |
-| 9 | jammed | A jam has to be cleared before a LOAD, a new order, or a reserved order's COUNT. |
+| 9 | jammed | A jam has to be cleared before a LOAD, a PURGE, a new order, or a reserved order's COUNT. |
 | 10 | no_power | The power has to be on for the same requests. |
 | 11 | too_many_reservations | 255 orders are reserved already. |
 | 12 | notes_held | No permitted mix of the free notes makes the amount, but one would with the held notes. The id isn't recorded. |

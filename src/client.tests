@@ -26,6 +26,9 @@ pub fn load(cassettes: [(u32, u16)]) -> List<u8> {
   frame(0x01, payload)
 }
 
+// The first slot is 1.
+pub fn purge(slot: u8, level: u16) -> List<u8> { frame(0x07, concat([[slot], level.be_bytes()])) }
+
 pub fn count(id: u64, amount: u32) -> List<u8> {
   frame(0x02, concat([id.be_bytes(), amount.be_bytes()]))
 }
@@ -72,6 +75,7 @@ pub fn reservations() -> List<u8> { frame(0x23, []) }
 pub fn frame_for(request: Request) -> List<u8> {
   match request {
     :command(:load(slots)) => load(slots.map(each => (u32(each.denomination), u16(each.count))))
+    :command(:purge(slot, level)) => purge(u8(slot + 1), u16(level))
     :command(:count(id, amount)) => count(id, u32(amount))
     :command(:reserve(id, amount, lifetime)) =>
       reserve(id, u32(amount), u32((lifetime else 0s).ms()))

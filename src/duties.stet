@@ -4,11 +4,11 @@ import ./cassette { notes_in }
 import ./counting { can_pay }
 import ./machine { Machine }
 import ./mix { is_payable }
-import ./money { Amount }
+import ./money { Amount, NoteCount, Slot }
 import ./order { Fate, OrderId }
 import ./refusal { Refusal }
 import ./requests { Command, Reply }
-import ./reservations { free_for }
+import ./reservations { free_for, held_in }
 import ./state { State }
 
 // The only reasons to refuse a command.
@@ -19,9 +19,10 @@ pub spec fn refusal_for(command: Command, state: State) -> Refusal? {
       if state.recorded(id) is some(known) and known.amount != amount => :conflict
     :count(id, _) if state.recorded(id) is not none and not machine.reservations.has(id) => none
     :reserve(id, _, _) if state.recorded(id) is not none => none
-    :load(_) | :count(_, _) | :reserve(_, _, _) if not machine.has_power => :no_power
-    :load(_) | :count(_, _) | :reserve(_, _, _) if machine.is_jammed => :jammed
-    :load(_) | :count(_, _) if machine.latest?.fate is some(:stacked | :presented) => :busy
+    :load(_) | :purge(_, _) | :count(_, _) | :reserve(_, _, _) if not machine.has_power => :no_power
+    :load(_) | :purge(_, _) | :count(_, _) | :reserve(_, _, _) if machine.is_jammed => :jammed
+    :load(_) | :purge(_, _) | :count(_, _) if machine.latest?.fate is some(:stacked | :presented) =>
+      :busy
     :reserve(_, _, _) if machine.reservations.size == 255 => :too_many_reservations
     :count(id, amount) | :reserve(id, amount, _)
       if state.recorded(id) is none and needs_held_notes(machine, id, amount) => :notes_held
@@ -36,6 +37,7 @@ pub spec fn is_carried_out(command: Command, now: Moment, before: State, after: 
   match command {
     :load(notes) =>
       machine.cycle == was.cycle + 1 and notes_in(machine.cassettes, :cassette) == notes
+    :purge(slot, level) => is_run_down(slot, level, was, machine)
     :count(id, amount) if before.recorded(id) is none =>
       machine.latest is some(order) and order.id == id and order.amount == amount
     :count(id, _) if was.reservations.get(id) is some(held) => machine.latest is some(order)
@@ -77,6 +79,14 @@ pub spec fn is_carried_out(command: Command, now: Moment, before: State, after: 
     :cut_power => not machine.has_power
     :restore_power => machine.has_power and machine.latest == was.latest
   }
+}
+
+// The cassette is down to the level, or to its held notes if those are more. One that was already
+// that low keeps what it had.
+spec fn is_run_down(slot: Slot, level: NoteCount, before: Machine, after: Machine) -> Bool {
+  had = before.cassettes[slot].count_in(:cassette)
+  goal = max(level, held_in(before.reservations, slot))
+  after.cassettes[slot].count_in(:cassette) == min(had, goal)
 }
 
 // The machine never stops, or loses track of a note, unless a caller has asked it to.
@@ -148,7 +158,7 @@ pub spec fn loses_no_notes(before: Machine, after: Machine) -> Bool {
 // A reply about an order or about the counters says just what was saved.
 pub spec fn is_true_reply(reply: Reply, command: Command, after: State) -> Bool {
   match command {
-    :load(_) => reply == :counters(after.machine.cycle, after.machine.cassettes)
+    :load(_) | :purge(_, _) => reply == :counters(after.machine.cycle, after.machine.cassettes)
     :count(id, _) | :reserve(id, _, _) | :present(id, _) | :take_bundle(id) | :retract(id) =>
       reports(reply, id, after)
     else => reply is :sensors(_)

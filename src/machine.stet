@@ -5,7 +5,7 @@ import ./counting { can_pay, picked_best_mix }
 import ./duties
 import ./faults { Faults, Injection, Motion }
 import ./mix { Mix, is_best, is_payable, is_permitted, max_bundle_size }
-import ./money { Amount, Notes, NotesBySlot, by_slot, slot_count }
+import ./money { Amount, NoteCount, Notes, NotesBySlot, Slot, by_slot, slot_count }
 import ./order { Fate, Order, OrderId }
 import ./promises
 import ./refusal { Refusal }
@@ -83,6 +83,15 @@ pub fn Machine.load(edit self, notes: NotesBySlot) -> Reservations {
   @cycle += 1
   @cassettes = by_slot(slot => Cassette(notes[slot]))
   settle(edit @reservations, @cassettes, @cycle)
+}
+
+// Runs a cassette down to the level, into the reject bin. Held notes stay, even if that leaves it
+// above the level, since their orders were promised them.
+pub fn Machine.purge(edit self, slot: Slot, level: NoteCount) {
+  @check_idle()
+  kept = max(level, held_by(@reservations)[slot])
+  surplus = @cassettes[slot].count_in(:cassette) - kept
+  if surplus > 0 { @cassettes[slot].move(surplus, :cassette, :reject_bin) }
 }
 
 // Returns the cheapest mix of the free notes for a new order, or none if it's unpayable.

@@ -38,7 +38,7 @@ pub fn Model.respond(edit self, request: Request) -> Text {
       if @is_idle() { @sweep(:stacker, :reject_bin) }
       if @is_off and not was_off and command is not :cut_power { return "" }
       match command {
-        :load(_) => @answer(:counters(none))
+        :load(_) | :purge(_, _) => @answer(:counters(none))
         :count(id, _) | :reserve(id, _, _) | :present(id, _) | :take_bundle(id) | :retract(id) =>
           @answer(:order(id))
         else => @answer(:sensors)
@@ -177,9 +177,9 @@ fn Model.refusal(self, command: Command) -> Text? {
       if @orders.get(id) is some(known) and known.amount != amount => "conflict"
     :reserve(id, _, _) if @orders.has(id) => none
     :count(id, _) if @orders.has(id) and @fate_of(id) is not some(:reserved) => none
-    :load(_) | :count(_, _) | :reserve(_, _, _) if @is_off => "no_power"
-    :load(_) | :count(_, _) | :reserve(_, _, _) if @is_jammed => "jammed"
-    :load(_) | :count(_, _) if @open_id() is not none => "busy"
+    :load(_) | :purge(_, _) | :count(_, _) | :reserve(_, _, _) if @is_off => "no_power"
+    :load(_) | :purge(_, _) | :count(_, _) | :reserve(_, _, _) if @is_jammed => "jammed"
+    :load(_) | :purge(_, _) | :count(_, _) if @open_id() is not none => "busy"
     :reserve(_, _, _) if @reserved_ids().size == 255 => "too_many_reservations"
     :count(id, amount) | :reserve(id, amount, _)
       if not @orders.has(id) and @needs_held_notes(amount) => "notes_held"
@@ -193,6 +193,11 @@ fn Model.obey(edit self, command: Command) {
     :load(cassettes) => {
       @earlier_cycles.push(replace(edit @notes, notes_of(cassettes)))
       @hold_anew(@reserved_ids(), @in_cassettes())
+    }
+    :purge(slot, level) => {
+      while @count_in(slot, :cassette) > level and @free().any(note => note.slot == slot) {
+        @move_one(slot, :reject_bin)
+      }
     }
     :count(id, amount) => if @fate_of(id) is none | some(:reserved) {
       var picks = @plan(amount)

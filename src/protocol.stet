@@ -2,7 +2,7 @@
 import cursor { Cursor }
 import ./cassette { Place }
 import ./faults { Fault, Injection, Motion, can_strike }
-import ./money { Amount, Notes, NotesBySlot, slot_count }
+import ./money { Amount, Notes, NotesBySlot, Slot, slot_count }
 import ./order { Order }
 import ./refusal { Refusal }
 import ./requests { Reply, Request }
@@ -19,6 +19,7 @@ table RequestKind | code: u8 | payload_size: Size {
   retract         | 0x04     | 8
   clear_jam       | 0x05     | 0
   reserve         | 0x06     | 16
+  purge           | 0x07     | 3
   take_bundle     | 0x10     | 8
   inject          | 0x11     | 4
   disarm          | 0x12     | 0
@@ -63,6 +64,7 @@ pub fn parse_request(header: Header, payload: [u8]) -> Request {
 fn read_request(kind: RequestKind, edit fields: Cursor) -> Request {
   match kind {
     :load => :command(:load(read_notes(edit fields)))
+    :purge => :command(:purge(read_slot(edit fields), fields.be16()))
     :count => :command(:count(fields.be64(), read_amount(edit fields)))
     :reserve =>
       :command(:reserve(fields.be64(), read_amount(edit fields), read_time_limit(edit fields)))
@@ -85,6 +87,11 @@ fn read_request(kind: RequestKind, edit fields: Cursor) -> Request {
       :query(:counters(if cycle == 0 { none } else { cycle }))
     }
   }
+}
+
+// Callers number the slots from 1.
+fn read_slot(edit fields: Cursor) -> Slot {
+  Slot.of(Int(fields.u8()) - 1) else fail Refusal.bad_value
 }
 
 fn read_amount(edit fields: Cursor) -> Amount {

@@ -1,6 +1,6 @@
 import ./client { from_hex }
 import ./faults { Injection }
-import ./money { Amount, NotesBySlot }
+import ./money { Amount, NoteCount, NotesBySlot, Slot }
 import ./requests { Request }
 import ./state { State }
 
@@ -21,6 +21,19 @@ test "the example in PROTOCOL.md" {
   expect exchange(edit state, from_hex("BD 02 000C 0000000000000007 00000078"))
     == from_hex("BD A2 0029 0000000000000007 00000078 01 00000001")
       + from_hex("00000032 0002 00000014 0001 00000000 0000 00000000 0000")
+}
+
+test "the bytes of a PURGE, and of its repeat" {
+  var state = State()
+  _ = exchange(edit state, client.load([(50, 100), (20, 100)]))
+  for _ in 0..2 {
+    expect exchange(edit state, from_hex("BD 07 0003  01 0031"))
+      == from_hex("BD A1 0054 00000001")
+        + from_hex("00000032 0064  0031 0000 0000 0000 0033 0000 0000")
+        + from_hex("00000014 0064  0064 0000 0000 0000 0000 0000 0000")
+        + from_hex("00000000 0000  0000 0000 0000 0000 0000 0000 0000")
+        + from_hex("00000000 0000  0000 0000 0000 0000 0000 0000 0000")
+  }
 }
 
 test "the bytes of a RESERVE and a GET_RESERVATIONS" {
@@ -57,10 +70,13 @@ test "each request is read as it was sent, over the whole range of its fields" (
   cycle: u32,
   notes: NotesBySlot,
   injection: Injection,
+  slot: Slot,
+  level: NoteCount,
 ) {
   time_limit: Duration? = if timeout_ms > 0 { Duration.from_ms(timeout_ms) } else { none }
   requests: List<Request> = [
     :command(:load(notes)),
+    :command(:purge(slot, level)),
     :command(:count(id, amount)),
     :command(:reserve(id, amount, time_limit)),
     :command(:present(id, time_limit)),

@@ -1,7 +1,7 @@
 // What a caller can ask for, and what it's told, apart from how either is written as bytes.
 import ./cassette { Cassettes }
 import ./faults { Injection }
-import ./money { Amount, NotesBySlot }
+import ./money { Amount, NoteCount, NotesBySlot, Slot }
 import ./order { Order, OrderId }
 import ./refusal { Refusal }
 import ./sensors { Sensors }
@@ -10,6 +10,7 @@ pub type Request = command(Command) | query(Query)
 
 pub type Command =
   | load(NotesBySlot)
+  | purge(slot: Slot, level: NoteCount)
   | count(id: OrderId, amount: Amount)
   | reserve(id: OrderId, amount: Amount, lifetime: Duration?)
   | present(id: OrderId, timeout: Duration?)
@@ -37,7 +38,7 @@ pub type Reply =
 // A command's reply is the answer to this query, just after the command.
 pub fn Command.follow_up(self) -> Query {
   match self {
-    :load(_) => :counters(none)
+    :load(_) | :purge(_, _) => :counters(none)
     :count(id, _) | :reserve(id, _, _) | :present(id, _) | :retract(id) | :take_bundle(id) =>
       :order(id)
     :clear_jam | :inject(_) | :disarm | :cut_power | :restore_power => :sensors

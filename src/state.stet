@@ -98,6 +98,7 @@ fn State.apply(edit self, command: Command, now: Moment) {
 
   match command {
     :load(notes) => @load(notes)
+    :purge(slot, level) => @machine.purge(slot, level)
     :count(id, amount) => @count(id, amount)
     :reserve(id, amount, lifetime) => @reserve(id, amount, lifetime.map(wait => now + wait))
     :present(id, timeout) => if @is_latest(id) { @machine.present(timeout.map(wait => now + wait)) }
