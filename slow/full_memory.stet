@@ -43,6 +43,9 @@ fn main() {
   if reserve(server, 3) != not_saved { panic("an order was reserved with no room") }
   expect_fate(reserve(server, 1), reserved)
   expect_fate(call(server, 0x04, u64(2).be_bytes()), canceled)
+
+  // A purge adds nothing to the history, so it needs no room.
+  if call(server, 0x07, [1, 0, 0]).be16(14) != 1 { panic("the purge didn't leave one held note") }
   expect_fate(count(server, 1, 50), stacked)
   _ = exec.stop(child, :kill, 10s)
   io.remove_tree(data_folder)

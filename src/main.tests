@@ -9,7 +9,9 @@ import ./client {
 }
 import ./model { Model }
 import ./requests { Request }
-import ./steps { SmallLoad, Step, Withdrawal, command_for, phone_orders, steps_for, tick }
+import ./steps {
+  SmallLoad, Step, Withdrawal, command_for, phone_orders, purged_phone_orders, steps_for, tick,
+}
 
 with scenarios
 
@@ -951,6 +953,23 @@ test "an overdue bundle doesn't hold up a purge" {
   })
 }
 
+test "when a purge and a reservation race, the order gets its notes or was never promised them" {
+  with_server(() => {
+    _ = send(load([(50, 10)]), "operator")
+    (purged, reserved) = simulate(
+      only: [],
+      () => tasks.all(() => send(purge(1, 0), "operator"), () => send(reserve(1, 100))),
+    )
+    if reserved == "order 1 for 100 reserved 50x2" {
+      expect purged == "cycle 1; 50x10: cassette 2 reject_bin 8"
+      expect send(count(1, 100)) == "order 1 for 100 stacked 50x2"
+    } else {
+      expect purged == "cycle 1; 50x10: reject_bin 10"
+      expect reserved == "order 1 for 100 unpayable"
+    }
+  })
+}
+
 // ## Frames
 
 test "a bad header closes the connection, and the frames after it aren't run" {
@@ -1047,6 +1066,18 @@ test "whatever fails in the server, a reserved order that's sent again is paid o
     expect send(order(1) + reservations(), "after")
       == "order 1 for 100 taken 50x2\nfree 8 10 0 0; ids"
     expect send(counters(), "after") == "cycle 1; 50x10: cassette 8 customer 2; 20x10: cassette 10"
+  })
+}
+
+test "whatever fails in the server, a purge is saved whole or not at all, and can be sent again" {
+  with_loaded_machine(() => {
+    untouched = send(counters())
+    purged = "cycle 1; 50x10: cassette 3 reject_bin 7; 20x10: cassette 10"
+    reply = simulate(() => send(purge(1, 3)))
+
+    saved = send(counters(), "after")
+    expect saved == purged or (saved == untouched and reply != purged)
+    expect send(purge(1, 3), "after") == purged
   })
 }
 
@@ -1164,4 +1195,8 @@ test "the server agrees with the model, through crashes" (
 
 test "phone orders agree with the model, through crashes" (seed: u64, crashes: [u8; 3]) {
   expect_agreement(phone_orders(seed), crashes)
+}
+
+test "purges agree with the model, through crashes" (seed: u64, crashes: [u8; 3]) {
+  expect_agreement(purged_phone_orders(seed), crashes)
 }

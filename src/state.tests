@@ -7,7 +7,9 @@ import ./model { Model }
 import ./money { Notes }
 import ./protocol
 import ./requests { Request }
-import ./steps { SmallLoad, Step, Withdrawal, command_for, phone_orders, steps_for, tick }
+import ./steps {
+  SmallLoad, Step, Withdrawal, command_for, phone_orders, purged_phone_orders, steps_for, tick,
+}
 
 // The State beside the model. Each request and reply goes through the protocol's bytes.
 type Pair { state: State = State(), model: Model = Model(), now: Moment = Moment.epoch() }
@@ -124,6 +126,42 @@ test "a fault that's armed but doesn't strike costs a reserved order nothing" (s
       fate: Fate = if command == :count(id, held.amount) { :stacked } else { :reserved }
       expect state.order(id) == held.as_order(id, fate)
     }
+  }
+}
+
+// ## Purges
+
+test "purges among phone orders agree with the model" (seed: u64) {
+  expect_agreement(purged_phone_orders(seed))
+}
+
+test "those purges often end in each way that they can" {
+  var seen = Map<Text, Int>()
+  for seed in 0..100 {
+    var state = State()
+    for command in purged_phone_orders(u64(seed)).filter_map(command_for) {
+      before = state.machine.cassettes
+      reply = state.run(command, Moment.epoch()) catch refusal { :refused(refusal) }
+      :purge(slot, level) = command else continue
+      left = state.machine.cassettes[slot].count_in(:cassette)
+      seen.increment(match reply {
+        some(:refused(reason)) => reason.name
+        _ if left == before[slot].count_in(:cassette) => "moved nothing"
+        _ if left > level => "stopped at held notes"
+        else => "reached the level"
+      })
+    }
+  }
+
+  for outcome in [
+    "reached the level",
+    "stopped at held notes",
+    "moved nothing",
+    "no_power",
+    "jammed",
+    "busy",
+  ] {
+    expect (seen.get(outcome) else 0) >= 5
   }
 }
 

@@ -1,7 +1,7 @@
 // What generated runs are made of.
 import random
 import ./faults { Fault, Injection, Motion }
-import ./money { Notes, by_slot }
+import ./money { Notes, Slot, by_slot }
 import ./requests { Command }
 
 // How long a tick takes. It's far longer than all the requests of a run on a simulated network.
@@ -11,10 +11,12 @@ pub const tick = 1h
 pub type Small = Int where 1 <= it <= 6
 pub type Skip = Int where 0 <= it <= 3
 pub type SmallAmount = Int where 1 <= it <= 20
+pub type SmallLevel = Int where 0 <= it <= 7
 pub type SmallLoad = [(Small, Small); 4]
 
 pub type Step =
   | load(SmallLoad)
+  | purge(slot: Slot, level: SmallLevel)
   | count(id: Small, amount: SmallAmount)
   | reserve(id: Small, amount: SmallAmount, ticks: Small?)
   | present(id: Small, ticks: Small?)
@@ -31,6 +33,7 @@ pub fn command_for(step: Step) -> Command? {
   match step {
     :load(cassettes) =>
       :load(by_slot(slot => Notes { denomination: cassettes[slot].0, count: cassettes[slot].1 }))
+    :purge(slot, level) => :purge(slot, level)
     :count(id, amount) => :count(u64(id), amount)
     :reserve(id, amount, ticks) => :reserve(u64(id), amount, ticks.map(count => tick * count))
     :present(id, ticks) => :present(u64(id), ticks.map(count => tick * count))
@@ -97,6 +100,17 @@ pub fn phone_orders(seed: u64) -> List<Step> {
     steps.push([Step.tick, :retract(other), :reserve(other, amounts[other - 1], 1)][rng.below(3)])
     steps.append([:take_bundle(id), :disarm, :clear_jam, :restore_power])
     if rng.below(4) == 0 { steps.push(random_load(edit rng)) }
+  }
+
+  steps
+}
+
+// The same runs with purges among their steps, to levels so low that held notes are in the way.
+pub fn purged_phone_orders(seed: u64) -> List<Step> {
+  var rng = random.new(~seed), steps = List<Step>()
+  for step in phone_orders(seed) {
+    steps.push(step)
+    if rng.below(6) == 0 { steps.push(:purge(rng.below(4), rng.below(4))) }
   }
 
   steps

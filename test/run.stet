@@ -18,6 +18,7 @@ fn main() {
   port = settings.port("PORT") else panic("PORT isn't set")
   first = start_server(port)
   operator = net.connect("127.0.0.1", port)
+  check_largest_purge(operator)
   check_largest_order(operator)
   check_most_reservations(operator)
 
@@ -72,7 +73,24 @@ fn check_largest_order(server: net.Conn) {
   _ = call(server, 0x04, id.be_bytes())
 }
 
-// As many of the largest orders as can be reserved, through a load that gives each a new mix.
+// Purges every slot to 0, and returns how many notes are then in the reject bin.
+fn purge_all(server: net.Conn) -> Int {
+  var rejected = 0
+  for slot in 0..4 {
+    counters = call(server, 0x07, [u8(slot + 1), 0, 0])[8 + 20 * slot..]
+    rejected += counters.be16(14) else panic("the purge was refused")
+  }
+
+  rejected
+}
+
+fn check_largest_purge(server: net.Conn) {
+  load(server, [u32.max_value(); 4])
+  if purge_all(server) != 4 * 0xFFFF { panic("the cassettes weren't emptied") }
+}
+
+// As many of the largest orders as can be reserved, through a load that gives each a new mix, and a
+// purge of all the other notes.
 fn check_most_reservations(server: net.Conn) {
   ids = List.filled_by(255, index => u64.max_value() - 1 - u64(index))
   for id in ids {
@@ -81,6 +99,7 @@ fn check_most_reservations(server: net.Conn) {
   }
 
   load(server, [85_899_347, 85_899_346, 85_899_345, 85_899_344])
+  if purge_all(server) != 4 * 0xFFFF - 255 * 50 { panic("the wrong notes were purged") }
   listed = call(server, 0x23, [])[12..]
   if listed != concat([[255], ids.flat_map(id => copy id.be_bytes()[..])]) {
     panic("the list is wrong")
