@@ -6,6 +6,7 @@ import ./machine { Machine }
 import ./mix { is_payable }
 import ./money { Amount, NoteCount, Slot }
 import ./order { Fate, OrderId }
+import ./promises
 import ./refusal { Refusal }
 import ./requests { Command, Reply }
 import ./reservations { free_for, held_in }
@@ -87,6 +88,14 @@ spec fn is_run_down(slot: Slot, level: NoteCount, before: Machine, after: Machin
   had = before.cassettes[slot].count_in(:cassette)
   goal = max(level, held_in(before.reservations, slot))
   after.cassettes[slot].count_in(:cassette) == min(had, goal)
+}
+
+// No other command purges a cassette, and PURGE does nothing else, whatever faults are armed.
+pub spec fn purges_only_when_told(command: Command, before: Machine, after: Machine) -> Bool {
+  match command {
+    :purge(slot, _) => promises.only_purges(slot, before, after)
+    else => promises.idle_notes_stay_put(before, after)
+  }
 }
 
 // The machine never stops, or loses track of a note, unless a caller has asked it to.

@@ -51,7 +51,7 @@ pub type Machine {
   claim if @latest is some(order) { not @reservations.has(order.id) }
   // Whatever it's asked to do, notes only go where an order's fate says, and never come back.
   claim every method { promises.notes_go_where_the_fate_says(old self, self) }
-  claim every method except [count] { promises.idle_notes_stay_put(old self, self) }
+  claim every method except [count, purge] { promises.idle_notes_stay_put(old self, self) }
   claim every method except [load] { only_move_onward(old @cassettes, @cassettes) }
 
 pub Machine is store.Row
@@ -88,6 +88,10 @@ pub fn Machine.load(edit self, notes: NotesBySlot) -> Reservations {
 // Runs a cassette down to the level, into the reject bin. Held notes stay, even if that leaves it
 // above the level, since their orders were promised them.
 pub fn Machine.purge(edit self, slot: Slot, level: NoteCount) {
+  claim never panics
+  claim promises.only_purges(slot, old self, self)
+  claim @cassettes[slot].count_in(:cassette) >= level or @cassettes == old @cassettes
+
   @check_idle()
   kept = max(level, held_by(@reservations)[slot])
   surplus = @cassettes[slot].count_in(:cassette) - kept

@@ -1,9 +1,10 @@
 // What every saved change is proved to do, whichever request made it. None of this is run.
-import ./cassette { all_moved, is_clear, notes_in, only_move_onward, value_in }
+import ./cassette { Place, all_moved, is_clear, notes_in, only_move_onward, value_in }
 import ./counting { can_pay, picked_best_mix }
 import ./duties
 import ./machine { Machine }
 import ./mix { Mix, is_best, is_payable }
+import ./money { Slot }
 import ./order { Fate, Order, OrderId }
 import ./reservations { free_for }
 import ./state { State }
@@ -20,7 +21,8 @@ pub spec fn are_all_kept(before: State, after: State) -> Bool {
     and pays_only_stacked_orders(before, after)
     and taken_means_paid(before, after)
     and notes_go_where_the_fate_says(before.machine, after.machine)
-    and idle_notes_stay_put(before.machine, after.machine)
+    and (idle_notes_stay_put(before.machine, after.machine)
+      or any slot in 0..4 { only_purges(slot, before.machine, after.machine) })
     and unpaid_means_nothing_got_out(before, after)
     and deadline_stays_fixed(before.machine, after.machine)
     and refuses_only_the_unpayable(before, after)
@@ -102,8 +104,8 @@ pub spec fn notes_go_where_the_fate_says(before: Machine, after: Machine) -> Boo
   }
 }
 
-// Notes move only as an order is counted or is open, with one exception. What a stop left in the
-// stacker goes to the reject bin, so it can't come out with a later bundle.
+// Apart from a purge, notes move only as an order is counted or is open, with one exception. What a
+// stop left in the stacker goes to the reject bin, so it can't come out with a later bundle.
 pub spec fn idle_notes_stay_put(before: Machine, after: Machine) -> Bool {
   (was, now) = (before.cassettes, after.cassettes)
   if before.open_order() is none and after.latest == before.latest and after.cycle == before.cycle {
@@ -111,6 +113,28 @@ pub spec fn idle_notes_stay_put(before: Machine, after: Machine) -> Bool {
   } else {
     true
   }
+}
+
+// The reject bin gains just what this slot's cassette loses, and nothing else in the machine
+// changes.
+pub spec fn only_purges(slot: Slot, before: Machine, after: Machine) -> Bool {
+  (was, now) = (before.cassettes[slot], after.cassettes[slot])
+  moved = was.count_in(:cassette) - now.count_in(:cassette)
+  moved >= 0
+    and now.count_in(:reject_bin) == was.count_in(:reject_bin) + moved
+    and (every place: Place {
+      place is :cassette | :reject_bin or now.count_in(place) == was.count_in(place)
+    })
+    and (every other in 0..4 {
+      other == slot or after.cassettes[other] == before.cassettes[other]
+    })
+    and after.cycle == before.cycle
+    and after.latest == before.latest
+    and after.collect_by == before.collect_by
+    and after.faults == before.faults
+    and after.is_jammed == before.is_jammed
+    and after.has_power == before.has_power
+    and identical(after.reservations, before.reservations)
 }
 
 // A bank gives the money back when an order ends unpaid, so the customer mustn't have it too. As an

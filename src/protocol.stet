@@ -54,6 +54,16 @@ pub fn parse_request(header: Header, payload: [u8]) -> Request {
 
   claim if header.kind is :count { fails == (big_endian(payload[8..]) == 0) }
   claim if header.kind is :reserve { fails == (big_endian(payload[8..12]) == 0) }
+  claim if header.kind is :purge {
+    if 1 <= payload[0] <= 4 {
+      succeeds
+        and result is :command(:purge(slot, level))
+        and slot + 1 == payload[0]
+        and level == big_endian(payload[1..])
+    } else {
+      fails Refusal.bad_value
+    }
+  }
 
   var fields = cursor.new(payload)
   read_request(header.kind, edit fields) catch cursor.Error(_) {

@@ -55,6 +55,10 @@ pub fn State.run(edit self, command: Command, now: Moment) -> Reply? {
   }
 
   claim if succeeds { duties.is_carried_out(command, now, old self, self) }
+  claim if succeeds {
+    duties.purges_only_when_told(command, old @machine, @machine)
+  }
+
   claim if succeeds { duties.stops_only_when_told(command, old @machine, @machine) }
   claim if succeeds { duties.leaves_holds_alone(command, old @machine, @machine) }
   claim if succeeds {
@@ -84,6 +88,10 @@ fn State.apply(edit self, command: Command, now: Moment) {
   claim if succeeds { promises.are_all_kept(old self, self) }
   claim if succeeds { promises.deadlines_are_kept(old @machine, @machine, now) }
   claim if succeeds { duties.is_carried_out(command, now, old self, self) }
+  claim if succeeds {
+    duties.purges_only_when_told(command, old @machine, @machine)
+  }
+
   claim if succeeds { duties.stops_only_when_told(command, old @machine, @machine) }
   claim if succeeds { duties.leaves_holds_alone(command, old @machine, @machine) }
   claim if succeeds {
