@@ -1,4 +1,5 @@
 // These tests run the real main on a simulated network, disk and clock.
+import runtime
 import tasks
 import server/scenarios {
   checkpoint, close, move_clock, power_loss, send_sigterm, set_disk_fault, start, wait, write_bytes,
@@ -1154,6 +1155,39 @@ test "a shutdown doesn't wait for an idle client" {
     expect since.exit_codes() == [0]
     elapsed_ms = checkpoint().at - since.at
     expect elapsed_ms < 1000
+  })
+}
+
+// ## A full memory
+// A simulated shortage is 79% of the limit, as when callers have come and gone since the history
+// took its three quarters. slow/full_memory.stet fills a real memory.
+
+test "with a full memory, reserved orders are still counted, canceled and expired" {
+  with_server(() => {
+    _ = send(load([(50, 1000)]) + reserve(1, 50) + reserve(2, 50) + reserve(3, 50, 180_000))
+    _ = send(count(4, 1))
+    runtime.simulate_memory_shortage(true)
+    expect send(count(5, 1)) == "refused: not_saved"
+
+    expect send(count(1, 50)) == "order 1 for 50 stacked 50x1"
+    expect send(retract(2)) == "order 2 for 50 canceled 50x1"
+    wait(3m)
+    expect send(order(3)) == "order 3 for 50 expired 50x1"
+    for connection in ["host", "newcomer"] {
+      expect send(sensors(), connection) == "stacker levels 2000 order 1"
+    }
+
+    expect send(purge(1, 500)) == "refused: busy"
+  })
+}
+
+test "with a full memory, the end of a lifetime doesn't strand a presented bundle" {
+  with_server(() => {
+    _ = send(load([(50, 1000)]) + reserve(1, 50) + reserve(3, 50, 180_000))
+    _ = send(count(1, 50) + present(1))
+    runtime.simulate_memory_shortage(true)
+    wait(3m)
+    expect send(take_bundle(1)) == "order 1 for 50 taken 50x1"
   })
 }
 
