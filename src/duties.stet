@@ -32,6 +32,12 @@ pub spec fn refusal_for(command: Command, state: State) -> Refusal? {
   }
 }
 
+// Only a command that begins a cycle or an order may be turned away by a full memory.
+pub spec fn may_need_room(command: Command, state: State) -> Bool {
+  command is :load(_)
+    or (command is :count(id, _) | :reserve(id, _, _) and state.recorded(id) is none)
+}
+
 // What a command that isn't refused has done. The promises say where that leaves the notes.
 pub spec fn is_carried_out(command: Command, now: Moment, before: State, after: State) -> Bool {
   (was, machine) = (before.machine, after.machine)

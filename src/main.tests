@@ -9,7 +9,7 @@ import ./client {
   reservations, reserve, restore_power, retract, send, sensors, take_bundle,
 }
 import ./model { Model }
-import ./requests { Request }
+import ./requests { Command, Request }
 import ./steps {
   SmallLoad, Step, Withdrawal, command_for, phone_orders, purged_phone_orders, steps_for, tick,
 }
@@ -1233,4 +1233,28 @@ test "phone orders agree with the model, through crashes" (seed: u64, crashes: [
 
 test "purges agree with the model, through crashes" (seed: u64, crashes: [u8; 3]) {
   expect_agreement(purged_phone_orders(seed), crashes)
+}
+
+fn begins_cycle_or_order(model: Model, command: Command) -> Bool {
+  command is :load(_) or (command is :count(id, _) | :reserve(id, _, _) and not model.knows(id))
+}
+
+test "a full memory changes no answer, except to a load or a new order" (seed: u64) {
+  with_server(() => {
+    var model = Model()
+    for step in purged_phone_orders(seed) {
+      if command_for(step) is some(command) {
+        runtime.simulate_memory_shortage(not begins_cycle_or_order(model, command))
+        expect_same_reply(edit model, :command(command))
+      }
+
+      runtime.simulate_memory_shortage(true)
+      if step is :tick {
+        move_clock(tick)
+        model.wait(tick)
+      }
+    }
+
+    for query in model.all_queries() { expect_same_reply(edit model, :query(query)) }
+  })
 }

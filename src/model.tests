@@ -69,6 +69,8 @@ pub fn Model.all_queries(self) -> List<Query> {
   queries
 }
 
+pub fn Model.knows(self, id: OrderId) -> Bool { @orders.has(id) }
+
 // ## The mechanism
 
 pub fn Model.count_in(self, slot: Int, place: Place) -> Int {

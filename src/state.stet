@@ -65,6 +65,7 @@ pub fn State.run(edit self, command: Command, now: Moment) -> Reply? {
     duties.leaves_the_rest_alone(command, old @machine, @machine)
   }
 
+  claim duties.may_need_room(command, old self) or @has_same_rows(old self)
   claim if succeeds {
     match result {
       some(reply) => duties.is_true_reply(reply, command, self)
@@ -98,6 +99,7 @@ fn State.apply(edit self, command: Command, now: Moment) {
     duties.leaves_the_rest_alone(command, old @machine, @machine)
   }
 
+  claim duties.may_need_room(command, old self) or @has_same_rows(old self)
   claim if duties.refusal_for(command, old self) is some(reason) {
     fails reason and identical(self, old self)
   } else {
@@ -124,6 +126,7 @@ pub fn State.retract_if_overdue(edit self, now: Moment) {
   claim promises.are_all_kept(old self, self)
   claim promises.deadlines_are_kept(old @machine, @machine, now)
   claim duties.times_out(now, old @machine, @machine)
+  claim @has_same_rows(old self)
 
   @machine.retract_if_overdue(now)
 }
@@ -131,6 +134,7 @@ pub fn State.retract_if_overdue(edit self, now: Moment) {
 pub fn State.expire(edit self, now: Moment) {
   claim promises.only_expires(old self, self)
   claim duties.expires_on_time(now, old @machine, @machine)
+  claim @has_same_rows(old self)
 
   expired = @machine.expire(now)
   @record_ended(expired, :expired)
@@ -234,6 +238,11 @@ pub spec fn State.recorded(self, id: OrderId) -> Order? {
 // What GET_COUNTERS returns, for claims.
 pub spec fn State.counters_of(self, cycle: u32) -> Cassettes? {
   if cycle == @machine.cycle { @machine.cassettes } else { @closed_cycles.row(cycle)?.cassettes }
+}
+
+// With a full memory, the store refuses a change that adds a row to a table.
+spec fn State.has_same_rows(self, other: State) -> Bool {
+  identical(@past_orders, other.past_orders) and identical(@closed_cycles, other.closed_cycles)
 }
 
 pub fn State.order(self, id: OrderId) -> Order? {
