@@ -50,6 +50,8 @@ SPEC.md is a short brief. The owner has accepted these nine readings of it.
    uncertain.
 10. PURGE never takes a cassette below the level that was asked for, and leaves the cycle and the other
     slots' counters as they were.
+11. While the disk works, neither a full memory nor callers who have left keep an accepted order from
+    being counted, presented, taken, retracted or timed out, or keep a query from being answered.
 
 ## Other rules
 PROTOCOL.md gives each request's rules. These are the ones that a caller is least likely to expect.

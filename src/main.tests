@@ -1191,6 +1191,27 @@ test "with a full memory, the end of a lifetime doesn't strand a presented bundl
   })
 }
 
+test "255 reserved orders can end with a full memory, and none is forgotten afterward" {
+  with_server(() => {
+    _ = send(load([(10, 300)]))
+    for id in 0..255 {
+      expect send(reserve(u64(id), 10, 60_000)) == "order {id} for 10 reserved 10x1"
+    }
+
+    runtime.simulate_memory_shortage(true)
+    _ = send(count(0, 10) + present(0) + take_bundle(0) + count(1, 10) + retract(1))
+    move_clock(1m)
+    expect send(reservations()) == "free 298 0 0 0; ids"
+
+    power_loss()
+    runtime.simulate_memory_shortage(false)
+    start([])
+    _ = send(each([], count(300, 10), reserve(300, 10)), "after")
+    expect send(count(0, 10), "after") == "order 0 for 10 taken 10x1"
+    expect send(count(254, 10), "after") == "order 254 for 10 expired 10x1"
+  })
+}
+
 // ## Generated runs
 
 fn expect_same_reply(edit model: Model, request: Request) {

@@ -17,7 +17,12 @@ data ClosedCycle { cassettes: Cassettes }
 pub type State {
   pub readonly machine: Machine = Machine(),
   closed_cycles: store.Table<u32, ClosedCycle> = store.Table(),
-  past_orders: store.Table<OrderId, Order> = store.Table(),  // All that the machine doesn't keep.
+
+  // These two have all the orders that the machine doesn't keep. With a full memory, the store
+  // refuses any change that adds a row to a table, and an accepted order still has to be able to
+  // end. So it waits among the unfiled ones until the next new order, which may be refused.
+  past_orders: store.Table<OrderId, Order> = store.Table(),
+  unfiled_orders: Map<OrderId, Order> = Map(),
 }
 
 pub State is store.Tables
@@ -167,11 +172,13 @@ fn State.count(edit self, id: OrderId, amount: Amount) {
     succeeds
   }
 
-  if @is_repeat(id, amount) and not @machine.reservations.has(id) { return }
+  is_new = not @is_repeat(id, amount)
+  if not is_new and not @machine.reservations.has(id) { return }
   previous = @machine.latest
   broken = @machine.count(id, amount)
-  if previous is some(ended) { @past_orders.insert(ended.id, ended) }
+  if previous is some(ended) { @unfiled_orders[ended.id] = ended }
   @record_ended(broken, :broken)
+  if is_new { @file_orders() }
 }
 
 fn State.reserve(edit self, id: OrderId, amount: Amount, expires_at: Moment?) {
@@ -184,30 +191,42 @@ fn State.reserve(edit self, id: OrderId, amount: Amount, expires_at: Moment?) {
   }
 
   if @is_repeat(id, amount) { return }
-  if @machine.reserve(id, amount, expires_at) is some(unpayable) {
-    @past_orders.insert(id, unpayable)
-  }
+  if @machine.reserve(id, amount, expires_at) is some(unpayable) { @unfiled_orders[id] = unpayable }
+
+  @file_orders()
 }
 
 fn State.retract(edit self, id: OrderId) {
   claim promises.are_all_kept(old self, self)
 
   if @is_latest(id) { return @machine.retract() }
-  if @machine.cancel(id) is some(canceled) { @past_orders.insert(id, canceled) }
+  if @machine.cancel(id) is some(canceled) { @unfiled_orders[id] = canceled }
 }
 
 fn State.record_ended(edit self, ended: Reservations, fate: Fate) {
   claim identical(@machine, old @machine) and identical(@closed_cycles, old @closed_cycles)
+  claim identical(@past_orders, old @past_orders)
   claim every id: OrderId {
-    @past_orders.row(id)
+    @unfiled_orders.get(id)
       == if ended.get(id) is some(held) {
         some(held.as_order(id, fate))
       } else {
-        (old @past_orders).row(id)
+        (old @unfiled_orders).get(id)
       }
   }
 
-  for id, each in ended { @past_orders.insert(id, each.as_order(id, fate)) }
+  for id, each in ended { @unfiled_orders[id] = each.as_order(id, fate) }
+}
+
+fn State.file_orders(edit self) {
+  claim identical(@machine, old @machine) and identical(@closed_cycles, old @closed_cycles)
+  claim @unfiled_orders.is_empty()
+  claim every id: OrderId {
+    @past_orders.row(id) == ((old @unfiled_orders).get(id) else (old @past_orders).row(id))
+  }
+
+  for id, ended in @unfiled_orders { @past_orders.insert(id, ended) }
+  @unfiled_orders = Map()
 }
 
 // Fails if the id was used for another amount.
@@ -232,7 +251,7 @@ pub spec fn State.recorded(self, id: OrderId) -> Order? {
     }
   }
 
-  @past_orders.row(id)
+  @unfiled_orders.get(id) else @past_orders.row(id)
 }
 
 // What GET_COUNTERS returns, for claims.
@@ -250,7 +269,7 @@ pub fn State.order(self, id: OrderId) -> Order? {
 
   if @is_latest(id) { return @machine.latest }
   if @machine.reservations.get(id) is some(held) { return held.as_order(id, :reserved) }
-  @past_orders.get(id)
+  @unfiled_orders.get(id) else @past_orders.get(id)
 }
 
 pub fn State.answer(self, query: Query) -> Reply {

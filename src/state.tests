@@ -43,6 +43,9 @@ fn Pair.compare(edit self) {
     expect @exchange(:query(query)) == @model.respond(:query(query))
   }
 
+  // A full memory doesn't stop these from growing, so they have to be bounded.
+  expect @state.unfiled_orders.size + @state.machine.reservations.size <= 255
+
   // The client's words don't say which slot is which.
   for slot, cassette in @state.machine.cassettes {
     for place in Place.all {

@@ -82,12 +82,13 @@ fn take_turn(edit state: State, edit tx: saved_state.Tx, command: Command, has_r
     return :retracted_first
   }
 
-  // A reservation only adds to the history as it ends, and that has to work even if other orders
-  // have filled the memory since. So it's as it begins that there has to be room.
+  // A reservation has to be able to end even if other orders have filled the memory since. So it's
+  // as it begins that there has to be room.
   if command is :reserve(id, _, _) and not has_room and state.order(id) is none {
     fail Refusal.not_saved
   }
 
+  // The store keeps a little of the disk for changes like these.
   if state.machine.has_lapsed_holds(now)
       or (command is :count(id, _) | :retract(id) and state.machine.reservations.has(id)) {
     tx.allow_when_full()
