@@ -24,7 +24,7 @@ SPEC.md is a short brief. The owner has accepted these nine readings of it.
   on through a restart. Setting the clock back an hour while a bundle waits gives the customer another
   hour, and setting it forward retracts the bundle early. A reservation's lifetime works the same way.
 - **Should the history have a limit?** It has none. Every order and cycle stays in memory, at about 30
-  bytes an order. Once three quarters of the memory limit is used, LOAD and new COUNTs get not_saved.
+  bytes an order. Once 70% of the memory limit is used, LOAD and new COUNTs get not_saved.
 - **What follows cycle 4,294,967,295?** Nothing. The protocol has no refusal for it, so that LOAD would
   close its connection and change nothing. All the cycles before it would have to fit in memory first.
 - **What should a full memory do to reservations?** The history can fill it, and rule 8 promises a

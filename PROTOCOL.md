@@ -17,7 +17,8 @@ Money is a whole number in any one unit that you choose, such as euros or cents.
 
 The server closes a connection that's silent for an hour, takes over 30 seconds to send a frame, or
 lets replies back up for a minute by not reading them. One that begins as HTTP, TLS or STUN does is
-closed with no reply, since a web page could have opened it.
+closed with no reply, since a web page could have opened it. So is a new one if the server has as many
+as its memory allows, which README.md gives.
 
 ## Requests
 | Code | Request | Payload | Reply |
@@ -197,7 +198,7 @@ One u8, the reason. A refused request has no effect, except that `not_saved` may
 |-|-|-|
 | 1 | bad_frame | The marker, the code or the size is wrong. The server then closes the connection. |
 | 2 | bad_value | A field is out of range. |
-| 3 | not_saved | The server's own disk or memory failed, or it's shutting down, so the outcome is unknown. A query gets this too, if it finds a timeout or an expiry that can't be saved. |
+| 3 | not_saved | The server's own disk failed, it has no memory for a LOAD or a new order, or it's shutting down, so the outcome is unknown. A query gets this too, if it finds a timeout or an expiry that can't be saved. |
 | 4 | unknown_cycle | That cycle hasn't begun. |
 | 5 | unknown_order | No order has that id. |
 | 6 | conflict | That id was used for another amount. |

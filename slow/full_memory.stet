@@ -1,6 +1,6 @@
 // Other orders fill the built server's memory. No more can then be reserved, but those that were
 // can still be paid, be canceled or expire, even after a burst of callers or a restart with less
-// memory. It takes about five minutes, so the gate doesn't run it:
+// memory. It takes about four minutes, so the gate doesn't run it:
 //
 //     stet build && PROGRAM=tmp/main PORT=7400 stet run slow/full_memory.stet
 import exec
@@ -51,7 +51,7 @@ fn main() {
   fillers.clear()
   _ = tasks.sleep(2s)
   fill(server, client_count)
-  burst(port)
+  burst(port, 100)
 
   expect_fate(reserve(server, 1), reserved)
   expect_fate(retract(server, 2), canceled)
@@ -78,7 +78,7 @@ fn check_restart(port: net.Port, limit: Setting, id: u64) {
     return
   }
 
-  burst(port)
+  burst(port, if limit == memory_limit { 100 } else { 60 })
   expect_fate(retract(net.connect("127.0.0.1", port), id), canceled)
   _ = exec.stop(child, :term, 10s)
 }
@@ -108,8 +108,8 @@ fn fill(server: net.Conn, client: Int) {
   while count(server, id, 1) != not_saved { id += 1 }
 }
 
-// Many callers ask for the sensors and leave. The server may turn away all but the first 100.
-fn burst(port: net.Port) {
+// Many callers ask for the sensors and leave. The server may turn away all but the first ones.
+fn burst(port: net.Port, answered: Int) {
   var callers = List.filled_by(400, _ => net.connect("127.0.0.1", port))
   for at, caller in callers {
     reply = {
@@ -119,7 +119,7 @@ fn burst(port: net.Port) {
       none
     }
 
-    if at < 100 and reply?.get(1) != 0xA0 { panic("caller {at} wasn't answered") }
+    if at < answered and reply?.get(1) != 0xA0 { panic("caller {at} wasn't answered") }
   }
 
   callers.clear()

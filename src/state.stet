@@ -259,7 +259,8 @@ pub spec fn State.counters_of(self, cycle: u32) -> Cassettes? {
   if cycle == @machine.cycle { @machine.cassettes } else { @closed_cycles.row(cycle)?.cassettes }
 }
 
-// With a full memory, the store refuses a change that adds a row to a table.
+pub fn State.row_count(self) -> Int { @past_orders.size() + @closed_cycles.size() }
+
 spec fn State.has_same_rows(self, other: State) -> Bool {
   identical(@past_orders, other.past_orders) and identical(@closed_cycles, other.closed_cycles)
 }

@@ -17,6 +17,12 @@ pub const options: listener.Options = listener.Options {
   request_read_timeout: 30s,
   shutdown_timeout: 4s,
   files_per_connection: 0,
+
+  // Callers have to fit beside a full history, and the process keeps some of their memory after
+  // they've left. The listener shares out half of the limit, so this allows 109 of them at 64M.
+  memory_per_connection: 300 << 10,
+  evict_when_full: :never,
+  queues_new_callers: false,  // With that on, a long run of short calls takes up to 4 MB for good.
 }
 
 pub fn handle_connection(edit connection: listener.Connection) {
@@ -98,7 +104,12 @@ fn take_turn(edit state: State, edit tx: saved_state.Tx, command: Command, has_r
   // the disk, so a command that waited for them might never run. A refusal is a reply and not a
   // failure, so it doesn't undo that.
   state.expire(now)
-  :ran(state.run(command, now) catch refusal { :refused(refusal) })
+  rows = state.row_count()
+  reply = state.run(command, now) catch refusal { :refused(refusal) }
+
+  // The history stops short of the store's own limit, to leave more for the callers.
+  if state.row_count() > rows and not has_room { fail Refusal.not_saved }
+  :ran(reply)
 }
 
 // ## Timeouts
