@@ -673,11 +673,11 @@ test "when a double uses up held notes, the older order keeps its mix and the ot
     expect send(reserve(1, 100) + reserve(2, 100))
       == "order 1 for 100 reserved 50x2\norder 2 for 100 reserved 50x2"
     _ = send(inject("double"))
-    expect send(count(3, 50)) == "order 3 for 50 ran_out"
-    expect send(counters()) == "cycle 1; 50x5: cassette 3 reject_bin 2; 20x5: cassette 5"
+    expect send(count(3, 50)) == "order 3 for 50 stacked 50x1"
+    expect send(counters()) == "cycle 1; 50x5: cassette 2 stacker 1 reject_bin 2; 20x5: cassette 5"
     expect send(order(1) + order(2))
       == "order 1 for 100 reserved 50x2\norder 2 for 100 reserved 20x5"
-    expect send(reservations()) == "free 1 0 0 0; ids 1 2"
+    expect send(reservations()) == "free 0 0 0 0; ids 1 2"
   })
 }
 
@@ -694,9 +694,10 @@ test "a reserved order replans from the free notes, and a dry cassette breaks an
 test "a younger order keeps its mix before an older one looks for a new one" {
   with_server(() => {
     _ = send(load([(50, 3), (20, 5)]) + reserve(1, 100) + reserve(2, 20))
-    _ = send(inject("double") + count(3, 50))
+    _ = send(inject("double"))
+    expect send(count(3, 50)) == "order 3 for 50 stacked 50x1"
     expect send(order(1) + order(2)) == "order 1 for 100 broken 50x2\norder 2 for 20 reserved 20x1"
-    expect send(reservations()) == "free 1 4 0 0; ids 2"
+    expect send(reservations()) == "free 0 4 0 0; ids 2"
   })
 }
 
@@ -732,6 +733,58 @@ test "a load chooses the cheapest mix, even if the new cassettes have the old on
     expect send(reserve(1, 100)) == "order 1 for 100 reserved 50x2"
     _ = send(load([(50, 10), (20, 100)]))
     expect send(order(1)) == "order 1 for 100 reserved 20x5 in cycle 2"
+  })
+}
+
+// ## Notes that a reservation gives up during a count
+
+test "a count starts again on a note that a reservation can no longer use" {
+  with_server(() => {
+    _ = send(load([(50, 3)]) + reserve(1, 100) + inject("double"))
+    expect send(count(2, 50)) == "order 2 for 50 stacked 50x1"
+    expect send(order(1)) == "order 1 for 100 broken 50x2"
+    expect send(counters()) == "cycle 1; 50x3: stacker 1 reject_bin 2"
+  })
+}
+
+test "a count that starts again meets faults as usual" {
+  with_server(() => {
+    _ = send(load([(50, 3)]) + reserve(1, 100) + inject("double") + inject("jam"))
+    expect send(count(2, 50)) == "order 2 for 50 jammed"
+    expect send(order(1)) == "order 1 for 100 broken 50x2"
+    expect send(counters()) == "cycle 1; 50x3: reject_bin 2 uncertain 1"
+  })
+}
+
+test "a count runs out sooner than take a note that a reservation can still use" {
+  with_server(() => {
+    _ = send(load([(50, 3)]) + reserve(1, 50) + inject("double"))
+    expect send(count(2, 50)) == "order 2 for 50 ran_out"
+    expect send(order(1)) == "order 1 for 50 reserved 50x1"
+  })
+}
+
+test "a count gets the notes that a reservation leaves for a new mix" {
+  with_server(() => {
+    _ = send(load([(50, 1), (20, 4), (10, 1)]))
+    expect send(reserve(1, 60)) == "order 1 for 60 reserved 20x3"
+    _ = send(inject("double"))
+    expect send(count(2, 20)) == "order 2 for 20 stacked 20x1"
+    expect send(order(1) + reservations())
+      == "order 1 for 60 reserved 50x1 10x1\nfree 0 1 0 0; ids 1"
+    _ = send(present(2) + take_bundle(2))
+    expect send(count(1, 60)) == "order 1 for 60 stacked 50x1 10x1"
+  })
+}
+
+test "a reservation that's left with no mix is tried again, and only broken when the count ends" {
+  with_server(() => {
+    _ = send(load([(20, 6)]) + reserve(1, 60) + reserve(2, 40))
+    _ = send(inject("double") + inject("double"))
+    expect send(count(3, 20)) == "order 3 for 20 ran_out"
+    expect send(order(1) + order(2)) == "order 1 for 60 broken 20x3\norder 2 for 40 reserved 20x2"
+    expect send(counters()) == "cycle 1; 20x6: cassette 2 reject_bin 4"
+    expect send(reservations() + sensors()) == "free 0 0 0 0; ids 2\nlevels 1000"
   })
 }
 
