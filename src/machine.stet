@@ -181,7 +181,7 @@ pub fn Machine.count(edit self, id: OrderId, amount: Amount) -> Reservations {
   }
 
   claim if succeeds and @latest?.fate is some(:ran_out) {
-    not is_payable(free_for(id, @cassettes, old @reservations), amount, 50)
+    not is_payable(free_for(id, @cassettes, @reservations), amount, 50)
   }
 
   @check_idle()

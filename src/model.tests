@@ -15,6 +15,7 @@ pub type Model {
   notes: List<Note> = [],
   earlier_cycles: List<List<Note>> = [],
   orders: Map<OrderId, Order> = Map(),
+  mixless: List<OrderId> = [],  // Reserved orders that hold nothing, until a count or a load ends.
   armed: List<Armed> = [],
   motions: List<Motion> = [],  // All that have been made.
   is_jammed: Bool = false,
@@ -23,6 +24,11 @@ pub type Model {
 
   // How often the 50-note limit changed a plan while notes were in the stacker.
   pub readonly cramped_replans: Int = 0,
+
+  // How often a count started again on notes that were given up, and how often a reservation that
+  // had no mix found one.
+  pub readonly restarts: Int = 0,
+  pub readonly revivals: Int = 0,
 }
 
 pub fn Model.new() -> Model { Model {} }
@@ -142,6 +148,11 @@ fn Model.stack(edit self, amount: Int, first_picks: List<Int>?) -> Fate {
 
     if picks.count(each => each == slot) > @free().count(note => note.slot == slot) {
       if @plan(amount) is none { @sweep(:stacker, :reject_bin) }
+      if @plan(amount) is none {
+        @review_holds()
+        if @plan(amount) is not none { @restarts += 1 }
+      }
+
       picks = @plan(amount) else return :ran_out
     }
   }
@@ -195,6 +206,7 @@ fn Model.obey(edit self, command: Command) {
     :load(cassettes) => {
       @earlier_cycles.push(replace(edit @notes, notes_of(cassettes)))
       @hold_anew(@reserved_ids(), @in_cassettes())
+      @break_mixless()
     }
     :purge(slot, level) => {
       while @count_in(slot, :cassette) > level and @free().any(note => note.slot == slot) {
@@ -212,6 +224,7 @@ fn Model.obey(edit self, command: Command) {
       bundle = @notes.filter(note => note.place is :stacker)
       @orders[id] = Order { amount, fate, cycle: @earlier_cycles.size, bundle }
       @review_holds()
+      @break_mixless()
     }
     :reserve(id, amount, life_left) => if not @orders.has(id) {
       bundle = cheapest(@free(), amount)
@@ -276,7 +289,8 @@ fn Model.reserved_ids(self) -> List<OrderId> {
 fn Model.in_cassettes(self) -> List<Note> { @notes.filter(note => note.place is :cassette) }
 
 fn Model.free(self) -> List<Note> {
-  without(@in_cassettes(), @reserved_ids().flat_map(id => @orders[id].bundle))
+  holders = @reserved_ids().filter(id => not @mixless.has(id))
+  without(@in_cassettes(), holders.flat_map(id => @orders[id].bundle))
 }
 
 fn without(notes: [Note], unwanted: [Note]) -> List<Note> {
@@ -297,7 +311,8 @@ fn Model.review_holds(edit self) {
   var left = @in_cassettes(), short = List<OrderId>()
   for id in @reserved_ids() {
     rest = without(left, @orders[id].bundle)
-    if rest.size == left.size - @orders[id].bundle.size { left = rest } else { short.push(id) }
+    keeps_mix = not @mixless.has(id) and rest.size == left.size - @orders[id].bundle.size
+    if keeps_mix { left = rest } else { short.push(id) }
   }
 
   @hold_anew(short, left)
@@ -305,15 +320,21 @@ fn Model.review_holds(edit self) {
 
 fn Model.hold_anew(edit self, ids: [OrderId], free: [Note]) {
   var left = copy free
+  had_none = replace(edit @mixless, [])
   for id in ids {
     if cheapest(left, @orders[id].amount) is some(bundle) {
+      if had_none.has(id) { @revivals += 1 }
       left = without(left, bundle)
       @orders[id].bundle = bundle
       @orders[id].cycle = @earlier_cycles.size
     } else {
-      @end(id, :broken)
+      @mixless.push(id)
     }
   }
+}
+
+fn Model.break_mixless(edit self) {
+  while @mixless.pop() is some(id) { @end(id, :broken) }
 }
 
 fn Model.needs_held_notes(self, amount: Int) -> Bool {

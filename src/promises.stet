@@ -188,11 +188,11 @@ pub spec fn refuses_only_the_unpayable(before: State, after: State) -> Bool {
   }
 }
 
-// An order only runs out if no permitted mix of the rest of the free notes makes it, and without a
-// fault a payable one can't fail in any way.
+// An order only runs out if no permitted mix of the notes that are left free makes it, and without
+// a fault a payable one can't fail in any way.
 pub spec fn runs_out_honestly(before: State, after: State) -> Bool {
   order = just_counted(before, after) else return true
-  free = free_for(order.id, after.machine.cassettes, before.machine.reservations)
+  free = free_for(order.id, after.machine.cassettes, after.machine.reservations)
   (order.fate is not :ran_out or not is_payable(free, order.amount, 50))
     and (order.fate is :stacked | :unpayable or not before.machine.faults.armed.is_empty())
 }

@@ -8,7 +8,8 @@ import ./money { Notes }
 import ./protocol
 import ./requests { Request }
 import ./steps {
-  SmallLoad, Step, Withdrawal, command_for, phone_orders, purged_phone_orders, steps_for, tick,
+  SmallLoad, Step, Withdrawal, command_for, crowded_count, phone_orders, purged_phone_orders,
+  steps_for, tick,
 }
 
 // The State beside the model. Each request and reply goes through the protocol's bytes.
@@ -103,6 +104,22 @@ test "those runs often give a reservation a new mix or end it, in each way that 
   ] {
     expect (seen.get(outcome) else 0) >= 5
   }
+}
+
+test "counts that compete with reservations agree with the model" (seeds: [u64; 4]) {
+  for seed in seeds { expect_agreement(crowded_count(seed)) }
+}
+
+test "those counts often start again, and a reservation with no mix sometimes finds one later" {
+  var restarts = 0, revivals = 0
+  for seed in 0..500 {
+    var pair = Pair {}
+    for step in crowded_count(u64(seed)) { pair.take_step(step) }
+    restarts += pair.model.restarts
+    revivals += pair.model.revivals
+  }
+
+  expect restarts >= 50 and revivals >= 5
 }
 
 test "the model and the machine both refuse a 256th reservation" {

@@ -116,8 +116,34 @@ pub fn purged_phone_orders(seed: u64) -> List<Step> {
   steps
 }
 
-fn random_load(edit rng: random.Rng) -> Step {
+// Nor do they often run a count out more than once. This reserves most of a small load, and
+// then counts a small order through a run of doubles, with another fault now and then.
+pub fn crowded_count(seed: u64) -> List<Step> {
+  var rng = random.new(seed)
+  cassettes = random_cassettes(edit rng)
+  var values = cassettes.flat_map(((value, count)) => List.filled(count, Int(value)))
+  if rng.below(2) == 0 { rng.shuffle(edit values) } else { values.sort() }
+
+  amount = values.remove(0)
+  var steps: List<Step> = [:load(cassettes), :reserve(6, amount, none)]
+  for id in 1..=5 {
+    size = min(2 + rng.below(2), values.size)
+    if size > 0 { steps.push(:reserve(id, values[..size].sum(), none)) }
+    values.remove_range(0, size)
+  }
+
+  for _ in 0..1 + rng.below(5) {
+    fault: Fault = if rng.below(4) == 0 { Fault.all[rng.below(4)] } else { :double }
+    steps.push(:inject(fault, :pick, 0))
+  }
+
+  steps + [Step.count(6, amount)]
+}
+
+fn random_load(edit rng: random.Rng) -> Step { :load(random_cassettes(edit rng)) }
+
+fn random_cassettes(edit rng: random.Rng) -> SmallLoad {
   var cassettes: SmallLoad = [(1, 1); 4]
   for edit each in cassettes { each = (1 + rng.below(6), 1 + rng.below(6)) }
-  :load(cassettes)
+  cassettes
 }
