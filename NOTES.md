@@ -43,7 +43,7 @@ SPEC.md is a short brief. The owner has accepted these nine readings of it.
 6. Whenever a mix is chosen, a scarce denomination is spared if a cheaper mix of the free notes makes
    the amount. A reserved order is counted with the mix that it holds.
 7. Each reservation holds a permitted mix that totals its amount. Those notes are in the cassettes,
-   none is held twice, and no other order is given one.
+   none is held twice, and no order is given a note that another still holds.
 8. Unless a fault strikes or the cassettes are exchanged, a reserved order that's counted in time gets
    its notes, whatever orders came between.
 9. Every note that PURGE takes out is counted in the reject bin. None reaches the shutter or becomes
@@ -52,6 +52,8 @@ SPEC.md is a short brief. The owner has accepted these nine readings of it.
     slots' counters as they were.
 11. While the disk works, neither a full memory nor callers who have left keep an accepted order from
     being counted, presented, taken, retracted or timed out, or keep a query from being answered.
+12. When a request ends an order as ran_out or broken, no permitted mix of the notes that it leaves free
+    makes that order's amount.
 
 ## Other rules
 PROTOCOL.md gives each request's rules. These are the ones that a caller is least likely to expect.
@@ -71,7 +73,8 @@ PROTOCOL.md gives each request's rules. These are the ones that a caller is leas
   and restarts, and RETRACT cancels it even on a stopped machine.
 - Faults and LOAD take no heed of holds. Afterward, older reservations are served first, so a reserved
   order's bundle can change, or it can end as broken. Its age and its deadline never change.
-- An order that ends without being counted keeps the bundle and the cycle that it last had.
+- An order that ends without being counted keeps the bundle and the cycle that it last had. That may be
+  a mix that it got during the very count that broke it.
 - Repeating RESERVE doesn't lengthen a lifetime.
 - A power loss that strikes a request closes its connection with no reply.
 - A bundle that's at the shutter, or on its way there or back, becomes uncertain if the machine stops.

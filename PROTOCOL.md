@@ -93,6 +93,13 @@ ends, the machine goes through the reservations, oldest first. Each keeps its mi
 have it, beyond what older ones kept. Then each of the rest, oldest first, holds the cheapest mix of
 the free notes, or ends as broken if there's none.
 
+The machine also does that each time a count would end as ran_out, with its stacked notes in the reject
+bin. The reservations come first. If a permitted mix of the notes that are then free makes the amount,
+the count starts again with the cheapest, and meets faults as usual. Otherwise it's ran_out. A
+reservation that's left with no mix holds nothing meanwhile. It's among "the rest" at each later pass,
+and is broken only if it has none when the count ends. So an order may get notes that a reservation
+gave up during its count.
+
 A new mix changes neither a reservation's age nor its deadline. One that ends uncounted frees its
 notes, and keeps the bundle and the cycle that it last had.
 
@@ -150,13 +157,13 @@ at the fate,** since an order that has failed gets this reply too.
 | 5 | retracted | Retracted from the shutter | no |
 | 6 | uncollected | Retracted from the shutter at its timeout | no |
 | 7 | unpayable | No permitted mix makes the amount, even with held notes, and nothing moved | no |
-| 8 | ran_out | Faults used up notes, and no permitted mix of the free ones makes it | no |
+| 8 | ran_out | Faults used up notes, and no permitted mix of those left free makes it | no |
 | 9 | jammed | A jam ended it inside the machine | no |
 | 10 | power_lost | A power loss ended it inside the machine | no |
 | 11 | uncertain | The machine stopped with the bundle near the shutter | maybe |
 | 12 | reserved | Its notes are held in the cassettes | not yet |
 | 13 | expired | Its lifetime ended while it was reserved | no |
-| 14 | broken | A fault or a LOAD took its held notes, and no permitted mix of the free ones makes it | no |
+| 14 | broken | A fault or a LOAD took its held notes, and no permitted mix of those left free makes it | no |
 
 An order is *open* while it's stacked or presented. Every other fate but reserved is final.
 

@@ -2,12 +2,84 @@
 import ./cassette { Cassettes, is_clear, move_all, notes_in, only_move_onward, value_in }
 import ./faults { Faults }
 import ./mix { BundleSize, Mix, is_best, is_payable, is_permitted, max_bundle_size }
-import ./money { Amount, NotesBySlot, slot_count }
-import ./order { Fate }
-import ./reservations { Held, free_notes }
+import ./money { Amount, Notes, NotesBySlot, by_slot, slot_count }
+import ./order { Fate, OrderId }
+import ./reservations {
+  Held, Reservations, are_backed, cannot_be_paid, free_notes, held_by, is_in_just_one, makes,
+  settle,
+}
 
-// Begins with `first_plan`, and never plans on a note that's held. Returns the order's fate.
-pub fn stack(
+// Stacks an order's notes, and then settles the other orders' reservations. If it ran out, and
+// they've given up notes that make the amount, it starts again. Returns the order's fate, and the
+// reservations that are broken.
+pub fn count_out(
+  edit cassettes: Cassettes,
+  edit faults: Faults,
+  edit reservations: Reservations,
+  cycle: u32,
+  amount: Amount,
+  first_plan: Mix,
+) -> (Fate, Reservations) {
+  proved require is_clear(cassettes, :stacker) and are_backed(reservations, cassettes, cycle)
+  proved require completes(first_plan, cassettes, amount, held_by(reservations))
+  claim never panics
+  claim terminates
+  claim result.0 is :stacked | :ran_out | :jammed | :power_lost
+  claim keeps_notes_inside(old cassettes, cassettes)
+  claim only_move_onward(old cassettes, cassettes)
+  claim if result.0 is :stacked {
+    value_in(cassettes, :stacker) == amount and stacked_count(cassettes) <= max_bundle_size
+  }
+
+  // **Failed orders.** The notes that are left free can pay none of them.
+  claim cannot_be_paid(result.1, free_notes(cassettes, held_by(reservations)))
+  claim if result.0 is :ran_out {
+    not can_pay_from_free(cassettes, amount, held_by(reservations))
+      and is_clear(cassettes, :stacker)
+  }
+
+  // **The reservations.** Each still has its notes, or else is broken.
+  claim are_backed(reservations, cassettes, cycle) and reservations.size <= (old reservations).size
+  claim every id: OrderId { is_in_just_one(id, old reservations, reservations, result.1) }
+  claim every _, each in result.1 { each.cycle == cycle and makes(each.bundle, each.amount) }
+  claim prefers_free_notes(old cassettes, cassettes, amount, held_by(old reservations))
+
+  claim if (old faults).armed.is_empty() {
+    result.0 is :stacked
+      and is_picking(first_plan, [0, 0, 0, 0], old cassettes, cassettes)
+      and identical(reservations, old reservations)
+  }
+
+  by_age = copy reservations
+  var plan = first_plan, mixless = Reservations()
+  loop {
+    decreases cassettes.sum(each => each.count_in(:cassette))
+    invariant is_clear(cassettes, :stacker) and are_backed(reservations, cassettes, cycle)
+    invariant completes(plan, cassettes, amount, held_by(reservations))
+    invariant keeps_notes_inside(old cassettes, cassettes)
+    invariant only_move_onward(old cassettes, cassettes)
+    invariant reservations.size <= by_age.size
+    invariant every id: OrderId { is_in_just_one(id, by_age, reservations, mixless) }
+    invariant every _, each in mixless { each.cycle == cycle and makes(each.bundle, each.amount) }
+    invariant if cassettes == old cassettes {
+      plan == first_plan
+        and faults == old faults
+        and identical(reservations, by_age)
+        and mixless.is_empty()
+    } else {
+      not (old faults).armed.is_empty()
+        and not can_pay_from_free(cassettes, amount, held_by(by_age))
+    }
+
+    fate = stack(edit cassettes, edit faults, amount, plan, held_by(reservations))
+    settle(edit reservations, edit mixless, by_age, cassettes, cycle)
+    if fate is not :ran_out { return (fate, mixless) }
+    plan = plan_rest(cassettes, amount, held_by(reservations)) else return (fate, mixless)
+  }
+}
+
+// Begins with `first_plan`, and never plans on a note that's held.
+fn stack(
   edit cassettes: Cassettes,
   edit faults: Faults,
   amount: Amount,
@@ -33,6 +105,12 @@ pub fn stack(
   // **Running out.** An order only fails for want of notes if no mix of the free ones makes it.
   claim if result is :ran_out {
     not can_pay_from_free(cassettes, amount, held) and is_clear(cassettes, :stacker)
+  }
+
+  // That takes at least one lost note, so a count can't start again forever.
+  claim if result is :ran_out {
+    cassettes.sum(each => each.count_in(:cassette))
+      < (old cassettes).sum(each => each.count_in(:cassette))
   }
 
   // Without a fault, it picks the first plan and nothing else.
@@ -151,6 +229,22 @@ pub spec fn picked_best_mix(
   any mix: Mix {
     is_best(mix, supply, amount, 50) and is_picking(mix, [0, 0, 0, 0], before, after)
   }
+}
+
+// The stacker has only notes that were free at the start, unless faults have wasted so many of
+// those that no permitted mix of the rest makes the amount.
+pub spec fn prefers_free_notes(
+  before: Cassettes,
+  after: Cassettes,
+  amount: Amount,
+  held: Held,
+) -> Bool {
+  unwasted = by_slot(slot => {
+    left = after[slot].count_in(:cassette) + after[slot].count_in(:stacker)
+    Notes { denomination: after[slot].denomination, count: max(left - held[slot], 0) }
+  })
+
+  stacks_only_free_notes(before, after, held) or not is_payable(unwasted, amount, 50)
 }
 
 spec fn stacks_only_free_notes(before: Cassettes, after: Cassettes, held: Held) -> Bool {

@@ -1,7 +1,7 @@
 // The mechanism. Nothing here waits or uses a port, so each motion happens in one step.
 import server/store
 import ./cassette { Cassette, Cassettes, is_clear, move_all, notes_in, only_move_onward, value_in }
-import ./counting { can_pay, picked_best_mix }
+import ./counting { can_pay, count_out, picked_best_mix }
 import ./duties
 import ./faults { Faults, Injection, Motion }
 import ./mix { Mix, is_best, is_payable, is_permitted, max_bundle_size }
@@ -11,7 +11,7 @@ import ./promises
 import ./refusal { Refusal }
 import ./reservations {
   Reservation, Reservations, are_backed, bundle_of, cannot_be_paid, free_for, free_notes, held_by,
-  is_kept_or_broken, makes, max_reservations, release, settle,
+  is_in_just_one, makes, max_reservations, release, settle,
 }
 
 pub type Machine {
@@ -82,7 +82,10 @@ pub fn Machine.load(edit self, notes: NotesBySlot) -> Reservations {
   @check_idle()
   @cycle += 1
   @cassettes = by_slot(slot => Cassette(notes[slot]))
-  settle(edit @reservations, @cassettes, @cycle)
+  by_age = copy @reservations
+  var broken = Reservations()
+  settle(edit @reservations, edit broken, by_age, @cassettes, @cycle)
+  broken
 }
 
 // Runs a cassette down to the level, into the reject bin. Held notes stay, even if that leaves it
@@ -145,8 +148,12 @@ pub fn Machine.count(edit self, id: OrderId, amount: Amount) -> Reservations {
   claim if succeeds { not result.has(id) and not @reservations.has(id) }
   claim if succeeds {
     every other: OrderId {
-      other == id or is_kept_or_broken(other, old @reservations, @reservations, result)
+      other == id or is_in_just_one(other, old @reservations, @reservations, result)
     }
+  }
+
+  claim if succeeds {
+    every _, each in result { each.cycle == @cycle and makes(each.bundle, each.amount) }
   }
 
   // Without a fault, the other reservations stand, and the order gets its own mix or else the best.
@@ -175,10 +182,7 @@ pub fn Machine.count(edit self, id: OrderId, amount: Amount) -> Reservations {
   }
 
   // With one, it still gets no held note, and only runs out if the free ones can't make it.
-  claim if succeeds {
-    free = free_for(id, old @cassettes, old @reservations)
-    every slot in 0..slot_count { @cassettes[slot].count_in(:stacker) <= free[slot].count }
-  }
+  claim if succeeds { promises.respects_holds(id, amount, old self, self) }
 
   claim if succeeds and @latest?.fate is some(:ran_out) {
     not is_payable(free_for(id, @cassettes, @reservations), amount, 50)
@@ -189,17 +193,16 @@ pub fn Machine.count(edit self, id: OrderId, amount: Amount) -> Reservations {
   _ = release(edit @reservations, id)
   prove free_notes(@cassettes, held_by(@reservations))
     == free_for(id, @cassettes, old @reservations)
-  fate: Fate = match first_plan {
-    some(plan) =>
-      counting.stack(edit @cassettes, edit @faults, amount, plan, held_by(@reservations))
-    none => :unpayable
+  (fate, broken) = match first_plan {
+    some(plan) => count_out(edit @cassettes, edit @faults, edit @reservations, @cycle, amount, plan)
+    none => (Fate.unpayable, Reservations())
   }
 
   @is_jammed = fate is :jammed
   @has_power = fate is not :power_lost
   bundle = notes_in(@cassettes, :stacker)
   @latest = Order { id, amount, fate, cycle: @cycle, bundle }
-  settle(edit @reservations, @cassettes, @cycle)
+  broken
 }
 
 // ## Reservations

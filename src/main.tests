@@ -788,6 +788,16 @@ test "a reservation that's left with no mix is tried again, and only broken when
   })
 }
 
+test "a broken order shows the mix that it last held, even one that it got during that count" {
+  with_server(() => {
+    _ = send(load([(40, 1), (20, 4)]))
+    expect send(reserve(1, 60)) == "order 1 for 60 reserved 20x3"
+    _ = send(inject("double") + inject("double"))
+    expect send(count(2, 20) + order(1))
+      == "order 2 for 20 ran_out\norder 1 for 60 broken 40x1 20x1"
+  })
+}
+
 // ## Reservations that expire
 
 test "a lifetime runs on with the power off and the server stopped, and a repeat doesn't extend it" {

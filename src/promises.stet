@@ -4,9 +4,9 @@ import ./counting { can_pay, picked_best_mix }
 import ./duties
 import ./machine { Machine }
 import ./mix { Mix, is_best, is_payable }
-import ./money { Slot }
+import ./money { Amount, Notes, Slot, by_slot }
 import ./order { Fate, Order, OrderId }
-import ./reservations { free_for }
+import ./reservations { free_for, held_for_others, held_in, makes }
 import ./state { State }
 
 // A change may begin by expiring reservations. The rest of it keeps all the promises.
@@ -37,7 +37,8 @@ pub spec fn are_all_kept(before: State, after: State) -> Bool {
 }
 
 // An order is never forgotten. Once it's past being reserved, only its fate changes, and that never
-// goes back or leaves a final one. One that ends uncounted keeps its bundle and its cycle.
+// goes back or leaves a final one. One that ends uncounted keeps its bundle and its cycle, though a
+// count may give it a new mix before breaking it.
 pub spec fn fates_only_advance(before: State, after: State) -> Bool {
   every id: OrderId {
     if before.recorded(id) is some(was) {
@@ -45,15 +46,20 @@ pub spec fn fates_only_advance(before: State, after: State) -> Bool {
         and if was.fate is :reserved
             and now.fate is :reserved | :stacked | :ran_out | :jammed | :power_lost {
               now.id == was.id and now.amount == was.amount
-            } else {
-              now == Order { ..was, fate: now.fate }
-                and (now.fate == was.fate
-                  or (was.fate is :reserved and now.fate is :canceled | :broken)
-                  or (was.fate is :stacked
-                    and now.fate is :presented | :canceled | :jammed | :power_lost | :uncertain)
-                  or (was.fate is :presented
-                    and now.fate is :taken | :retracted | :uncollected | :uncertain))
-            }
+            } else if was.fate is :reserved
+                and now.fate is :broken
+                and just_counted(before, after) is not none {
+                  now == Order { ..was, fate: :broken, bundle: now.bundle }
+                    and makes(now.bundle, now.amount)
+                } else {
+                  now == Order { ..was, fate: now.fate }
+                    and (now.fate == was.fate
+                      or (was.fate is :reserved and now.fate is :canceled | :broken)
+                      or (was.fate is :stacked
+                        and now.fate is :presented | :canceled | :jammed | :power_lost | :uncertain)
+                      or (was.fate is :presented
+                        and now.fate is :taken | :retracted | :uncollected | :uncertain))
+                }
     }
   }
 }
@@ -224,11 +230,27 @@ pub spec fn new_orders_are_as_counted(before: State, after: State) -> Bool {
   }
 }
 
-// Whatever faults strike, an order gets no more from a slot than the other orders left free.
 pub spec fn held_notes_go_to_no_other_order(before: State, after: State) -> Bool {
   order = just_counted(before, after) else return true
-  free = free_for(order.id, before.machine.cassettes, before.machine.reservations)
-  every slot in 0..4 { order.bundle[slot].count <= free[slot].count }
+  respects_holds(order.id, order.amount, before.machine, after.machine)
+}
+
+// Whatever faults strike, a count stacks no note that's still held. Nor does it stack one that was
+// held for another order, unless faults have left too few of the others to make its amount.
+pub spec fn respects_holds(id: OrderId, amount: Amount, before: Machine, after: Machine) -> Bool {
+  stacked = notes_in(after.cassettes, :stacker)
+  free = free_for(id, before.cassettes, before.reservations)
+  unwasted = by_slot(slot => {
+    left = after.cassettes[slot].count_in(:cassette) + stacked[slot].count
+    Notes { ..stacked[slot], count: max(left - held_for_others(before.reservations, id, slot), 0) }
+  })
+
+  (every slot in 0..4 {
+    stacked[slot].count + held_in(after.reservations, slot)
+      <= before.cassettes[slot].count_in(:cassette)
+  })
+    and (not is_payable(unwasted, amount, 50)
+      or every slot in 0..4 { stacked[slot].count <= free[slot].count })
 }
 
 // A new order's bundle is the mix of the free notes that best spares scarce ones, unless it's

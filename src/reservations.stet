@@ -76,31 +76,41 @@ pub fn bundle_of(chosen: Mix, supply: NotesBySlot) -> NotesBySlot {
   by_slot(slot => Notes { ..supply[slot], count: chosen[slot] })
 }
 
-// ## After a count or a load
+// ## After faults or a load
 
 // Oldest first, each reservation keeps its mix if the cassettes have it, and then each of the rest
-// holds the cheapest mix of the free notes. Removes and returns those for which there's none. No
-// mix is kept from an earlier cycle, since those cassettes are gone.
-pub fn settle(edit reservations: Reservations, cassettes: Cassettes, cycle: u32) -> Reservations {
+// holds the cheapest mix of the free notes. Those for which there's none are left in `mixless`, and
+// any that were there already are among the rest. No mix is kept from an earlier cycle, since those
+// cassettes are gone. `by_age` has them all, as they were when the count or the load began.
+pub fn settle(
+  edit reservations: Reservations,
+  edit mixless: Reservations,
+  by_age: Reservations,
+  cassettes: Cassettes,
+  cycle: u32,
+) {
+  proved require every id: OrderId { is_in_just_one(id, by_age, reservations, mixless) }
   proved require every _, each in reservations { each.cycle != cycle or is_whole(each, cassettes) }
   claim never panics
   claim are_backed(reservations, cassettes, cycle)
-  claim reservations.size <= (old reservations).size
-  claim every id: OrderId {
-    is_kept_or_broken(id, old reservations, reservations, result)
+  claim reservations.size <= max(by_age.size, (old reservations).size)
+  claim every id: OrderId { is_in_just_one(id, by_age, reservations, mixless) }
+  claim every id, each in mixless {
+    (old reservations).get(id) == each or (old mixless).get(id) == each
   }
 
-  claim cannot_be_paid(result, free_notes(cassettes, held_by(reservations)))
-  claim if are_backed(old reservations, cassettes, cycle) {
-    identical(reservations, old reservations) and result.is_empty()
+  claim cannot_be_paid(mixless, free_notes(cassettes, held_by(reservations)))
+  claim if are_backed(old reservations, cassettes, cycle) and (old mixless).is_empty() {
+    identical(reservations, old reservations) and mixless.is_empty()
   }
 
   // Usually nothing has touched the held notes.
   var free = notes_in(cassettes, :cassette)
   held = held_by(reservations)
-  if reservations.all((_, each) => each.cycle == cycle)
+  if mixless.is_empty()
+      and reservations.all((_, each) => each.cycle == cycle)
       and every slot in 0..slot_count { held[slot] <= free[slot].count } {
-    return Reservations()
+    return
   }
 
   var intact = Reservations()
@@ -120,8 +130,8 @@ pub fn settle(edit reservations: Reservations, cassettes: Cassettes, cycle: u32)
     }
   }
 
-  var settled = Reservations(), broken = Reservations()
-  for id, each in reservations {
+  var settled = Reservations(), left_out = Reservations()
+  for id, _ in by_age {
     invariant every slot in 0..slot_count {
       free[slot].denomination == cassettes[slot].denomination
         and free[slot].count + held_in(intact, slot) + held_in(settled, slot)
@@ -132,27 +142,32 @@ pub fn settle(edit reservations: Reservations, cassettes: Cassettes, cycle: u32)
       _rest.has(key) and reservations.get(key) == kept and kept.cycle == cycle
     }
 
-    invariant cannot_be_paid(broken, free)
+    invariant cannot_be_paid(left_out, free)
+    invariant every key, each in left_out {
+      reservations.get(key) == each or mixless.get(key) == each
+    }
+
     invariant every key: OrderId {
       if _rest.has(key) {
-        not settled.has(key) and not broken.has(key)
+        not settled.has(key) and not left_out.has(key)
       } else {
-        is_kept_or_broken(key, reservations, settled, broken)
+        is_in_just_one(key, by_age, settled, left_out)
       }
     }
 
+    each = reservations.get(id) else mixless[id]
     if intact.swap_remove(id) is some(kept) {
       settled[id] = kept
     } else if cheapest_bundle(free, each.amount) is some(bundle) {
       free = without(free, bundle)
       settled[id] = Reservation { ..each, cycle, bundle }
     } else {
-      broken[id] = each
+      left_out[id] = each
     }
   }
 
   reservations = settled
-  broken
+  mixless = left_out
 }
 
 fn cheapest_bundle(free: NotesBySlot, amount: Amount) -> NotesBySlot? {
@@ -185,7 +200,7 @@ pub spec fn held_in(reservations: Reservations, slot: Slot) -> Int {
   reservations.values().sum(each => each.bundle[slot].count)
 }
 
-spec fn held_for_others(reservations: Reservations, id: OrderId, slot: Slot) -> Int {
+pub spec fn held_for_others(reservations: Reservations, id: OrderId, slot: Slot) -> Int {
   held_in(reservations, slot) - (reservations.get(id)?.bundle[slot].count else 0)
 }
 
@@ -224,15 +239,17 @@ pub spec fn cannot_be_paid(broken: Reservations, free: NotesBySlot) -> Bool {
   every _, each in broken { not is_payable(free, each.amount, 50) }
 }
 
-// A reservation keeps its amount and its deadline, or else it's broken just as it was. None is lost
-// or made up.
-pub spec fn is_kept_or_broken(
+// A reservation either has a mix or has none, and it keeps its amount and its deadline. None is
+// lost or made up.
+pub spec fn is_in_just_one(
   id: OrderId,
   before: Reservations,
-  after: Reservations,
-  broken: Reservations,
+  holding: Reservations,
+  mixless: Reservations,
 ) -> Bool {
-  was = before.get(id) else return not after.has(id) and not broken.has(id)
-  now = after.get(id) else return broken.get(id) == was
-  now.amount == was.amount and now.expires_at == was.expires_at and not broken.has(id)
+  was = before.get(id) else return not holding.has(id) and not mixless.has(id)
+  now = (holding.get(id) else mixless.get(id)) else return false
+  now.amount == was.amount
+    and now.expires_at == was.expires_at
+    and holding.has(id) != mixless.has(id)
 }

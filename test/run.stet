@@ -21,6 +21,7 @@ fn main() {
   check_largest_purge(operator)
   check_largest_order(operator)
   check_most_reservations(operator)
+  check_most_restarts(operator)
 
   load(operator, [10, 20, 50, 100])
   withdraw_at_once(port)
@@ -109,6 +110,22 @@ fn check_most_reservations(server: net.Conn) {
     if count(server, id, u32.max_value())[fate_offset] != stacked { panic("it wasn't stacked") }
     _ = call(server, 0x04, id.be_bytes())
   }
+}
+
+// Each of 255 doubles runs the count out and costs one more reservation its mix. The small notes
+// make the search for a new mix as long as it can be.
+fn check_most_restarts(server: net.Conn) {
+  small = [1, 2, 3].flat_map(value => concat([u32(value).be_bytes(), [0xFF, 0xFF]]))
+  _ = call(server, 0x01, concat([small, u32(1000).be_bytes(), u16(2 * 255 + 1).be_bytes()]))
+  id: u64 = 1 << 32
+  for other in 1..=255 {
+    _ = call(server, 0x06, concat([(id + u64(other)).be_bytes(), u32(2000).be_bytes(), [0; 4]]))
+    _ = call(server, 0x11, [1, 1, 0, 0])
+  }
+
+  if count(server, id, 1000)[fate_offset] != stacked { panic("it didn't get the last note") }
+  if call(server, 0x23, [])[12] != 0 { panic("a reservation wasn't broken") }
+  _ = call(server, 0x04, id.be_bytes())
 }
 
 // Every order is sent by two clients, and all the clients compete for the stacker.
