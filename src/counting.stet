@@ -27,6 +27,7 @@ pub fn count_out(
   claim result.0 is :stacked | :ran_out | :jammed | :power_lost
   claim keeps_notes_inside(old cassettes, cassettes)
   claim only_move_onward(old cassettes, cassettes)
+  claim stacks_only_picked_notes(old cassettes, cassettes)
   claim if result.0 is :stacked {
     value_in(cassettes, :stacker) == amount and stacked_count(cassettes) <= max_bundle_size
   }
@@ -42,7 +43,12 @@ pub fn count_out(
   claim are_backed(reservations, cassettes, cycle) and reservations.size <= (old reservations).size
   claim every id: OrderId { is_in_just_one(id, old reservations, reservations, result.1) }
   claim every _, each in result.1 { each.cycle == cycle and makes(each.bundle, each.amount) }
-  claim prefers_free_notes(old cassettes, cassettes, amount, held_by(old reservations))
+  claim prefers_free_notes(
+    old cassettes,
+    cassettes,
+    amount,
+    free_notes(old cassettes, held_by(old reservations)),
+  )
 
   claim if (old faults).armed.is_empty() {
     result.0 is :stacked
@@ -71,7 +77,15 @@ pub fn count_out(
         and not can_pay_from_free(cassettes, amount, held_by(by_age))
     }
 
+    spec unheld = free_notes(cassettes, held_by(by_age))
     fate = stack(edit cassettes, edit faults, amount, plan, held_by(reservations))
+    spec left = unwasted(old cassettes, cassettes, free_notes(old cassettes, held_by(by_age)))
+    prove every slot in 0..slot_count {
+      left[slot].denomination == unheld[slot].denomination
+        and left[slot].count <= unheld[slot].count
+    }
+
+    prove if is_payable(left, amount, 50) { is_payable(unheld, amount, 50) }
     settle(edit reservations, edit mixless, by_age, cassettes, cycle)
     if fate is not :ran_out { return (fate, mixless) }
     plan = plan_rest(cassettes, amount, held_by(reservations)) else return (fate, mixless)
@@ -93,6 +107,7 @@ fn stack(
   claim result is :stacked | :ran_out | :jammed | :power_lost
   claim keeps_notes_inside(old cassettes, cassettes)
   claim only_move_onward(old cassettes, cassettes)
+  claim stacks_only_picked_notes(old cassettes, cassettes)
 
   // **Exact bundles.** Whatever went wrong on the way, a bundle has the amount and fits.
   claim if result is :stacked {
@@ -125,11 +140,7 @@ fn stack(
     invariant keeps_notes_inside(old cassettes, cassettes)
     invariant only_move_onward(old cassettes, cassettes)
     invariant stacks_only_free_notes(old cassettes, cassettes, held)
-    invariant every each in 0..slot_count {
-      cassettes[each].count_in(:cassette) + cassettes[each].count_in(:stacker)
-        <= (old cassettes)[each].count_in(:cassette)
-    }
-
+    invariant stacks_only_picked_notes(old cassettes, cassettes)
     invariant if (old faults).armed.is_empty() {
       faults.armed.is_empty() and is_picking(first_plan, plan, old cassettes, cassettes)
     }
@@ -231,20 +242,31 @@ pub spec fn picked_best_mix(
   }
 }
 
-// The stacker has only notes that were free at the start, unless faults have wasted so many of
+// The stacker has only notes that were `free` at the start, unless faults have wasted so many of
 // those that no permitted mix of the rest makes the amount.
 pub spec fn prefers_free_notes(
   before: Cassettes,
   after: Cassettes,
   amount: Amount,
-  held: Held,
+  free: NotesBySlot,
 ) -> Bool {
-  unwasted = by_slot(slot => {
-    left = after[slot].count_in(:cassette) + after[slot].count_in(:stacker)
-    Notes { denomination: after[slot].denomination, count: max(left - held[slot], 0) }
-  })
+  (every slot in 0..slot_count { after[slot].count_in(:stacker) <= free[slot].count })
+    or not is_payable(unwasted(before, after, free), amount, 50)
+}
 
-  stacks_only_free_notes(before, after, held) or not is_payable(unwasted, amount, 50)
+spec fn unwasted(before: Cassettes, after: Cassettes, free: NotesBySlot) -> NotesBySlot {
+  by_slot(slot => {
+    left = after[slot].count_in(:cassette) + after[slot].count_in(:stacker)
+    wasted = max(before[slot].count_in(:cassette) - left, 0)
+    Notes { ..free[slot], count: max(free[slot].count - wasted, 0) }
+  })
+}
+
+spec fn stacks_only_picked_notes(before: Cassettes, after: Cassettes) -> Bool {
+  every slot in 0..slot_count {
+    after[slot].count_in(:cassette) + after[slot].count_in(:stacker)
+      <= before[slot].count_in(:cassette)
+  }
 }
 
 spec fn stacks_only_free_notes(before: Cassettes, after: Cassettes, held: Held) -> Bool {
@@ -275,7 +297,7 @@ spec fn completes(plan: Mix, cassettes: Cassettes, amount: Amount, held: Held) -
   is_permitted(plan, free_notes(cassettes, held), rest, room)
 }
 
-spec fn keeps_notes_inside(before: Cassettes, after: Cassettes) -> Bool {
+pub spec fn keeps_notes_inside(before: Cassettes, after: Cassettes) -> Bool {
   every slot in 0..slot_count {
     after[slot].count_in(:shutter) == before[slot].count_in(:shutter)
       and after[slot].count_in(:customer) == before[slot].count_in(:customer)

@@ -1,7 +1,7 @@
 // The mechanism. Nothing here waits or uses a port, so each motion happens in one step.
 import server/store
 import ./cassette { Cassette, Cassettes, is_clear, move_all, notes_in, only_move_onward, value_in }
-import ./counting { can_pay, count_out, picked_best_mix }
+import ./counting { can_pay, count_out, keeps_notes_inside, picked_best_mix }
 import ./duties
 import ./faults { Faults, Injection, Motion }
 import ./mix { Mix, is_best, is_payable, is_permitted, max_bundle_size }
@@ -143,8 +143,17 @@ pub fn Machine.count(edit self, id: OrderId, amount: Amount) -> Reservations {
   claim never panics
   claim if (old @faults).armed.is_empty() { duties.loses_no_notes(old self, self) }
   claim value_in(@cassettes, :customer) == value_in(old @cassettes, :customer)
-  claim if fails { identical(self, old self) }
+  claim keeps_notes_inside(old @cassettes, @cassettes)
+  claim if fails { identical(self, old self) } else { (old self).open_order() is none }
   claim if succeeds { cannot_be_paid(result, @free_notes()) }
+  claim if succeeds {
+    @cycle == old @cycle
+      and @latest is some(order)
+      and order
+        == Order { ..order, id, amount, cycle: @cycle, bundle: notes_in(@cassettes, :stacker) }
+      and order.fate is :stacked | :unpayable | :ran_out | :jammed | :power_lost
+  }
+
   claim if succeeds { not result.has(id) and not @reservations.has(id) }
   claim if succeeds {
     every other: OrderId {
@@ -154,6 +163,15 @@ pub fn Machine.count(edit self, id: OrderId, amount: Amount) -> Reservations {
 
   claim if succeeds {
     every _, each in result { each.cycle == @cycle and makes(each.bundle, each.amount) }
+  }
+
+  claim if succeeds and @latest is some(order) {
+    if (old @reservations).has(id) or can_pay(old @cassettes, amount) {
+      order.fate is not :unpayable
+        and (order.fate is :stacked or not (old @faults).armed.is_empty())
+    } else {
+      order.fate is :unpayable and @cassettes == old @cassettes and is_clear(@cassettes, :stacker)
+    }
   }
 
   // Without a fault, the other reservations stand, and the order gets its own mix or else the best.

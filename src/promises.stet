@@ -1,12 +1,12 @@
 // What every saved change is proved to do, whichever request made it. None of this is run.
 import ./cassette { Place, all_moved, is_clear, notes_in, only_move_onward, value_in }
-import ./counting { can_pay, picked_best_mix }
+import ./counting { can_pay, picked_best_mix, prefers_free_notes }
 import ./duties
 import ./machine { Machine }
 import ./mix { Mix, is_best, is_payable }
-import ./money { Amount, Notes, Slot, by_slot }
+import ./money { Amount, Slot }
 import ./order { Fate, Order, OrderId }
-import ./reservations { free_for, held_for_others, held_in, makes }
+import ./reservations { free_for, held_in, makes }
 import ./state { State }
 
 // A change may begin by expiring reservations. The rest of it keeps all the promises.
@@ -238,19 +238,12 @@ pub spec fn held_notes_go_to_no_other_order(before: State, after: State) -> Bool
 // Whatever faults strike, a count stacks no note that's still held. Nor does it stack one that was
 // held for another order, unless faults have left too few of the others to make its amount.
 pub spec fn respects_holds(id: OrderId, amount: Amount, before: Machine, after: Machine) -> Bool {
-  stacked = notes_in(after.cassettes, :stacker)
-  free = free_for(id, before.cassettes, before.reservations)
-  unwasted = by_slot(slot => {
-    left = after.cassettes[slot].count_in(:cassette) + stacked[slot].count
-    Notes { ..stacked[slot], count: max(left - held_for_others(before.reservations, id, slot), 0) }
-  })
-
-  (every slot in 0..4 {
-    stacked[slot].count + held_in(after.reservations, slot)
-      <= before.cassettes[slot].count_in(:cassette)
-  })
-    and (not is_payable(unwasted, amount, 50)
-      or every slot in 0..4 { stacked[slot].count <= free[slot].count })
+  (was, now) = (before.cassettes, after.cassettes)
+  prefers_free_notes(was, now, amount, free_for(id, was, before.reservations))
+    and every slot in 0..4 {
+      now[slot].count_in(:stacker) + held_in(after.reservations, slot)
+        <= was[slot].count_in(:cassette)
+    }
 }
 
 // A new order's bundle is the mix of the free notes that best spares scarce ones, unless it's

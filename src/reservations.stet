@@ -200,7 +200,7 @@ pub spec fn held_in(reservations: Reservations, slot: Slot) -> Int {
   reservations.values().sum(each => each.bundle[slot].count)
 }
 
-pub spec fn held_for_others(reservations: Reservations, id: OrderId, slot: Slot) -> Int {
+spec fn held_for_others(reservations: Reservations, id: OrderId, slot: Slot) -> Int {
   held_in(reservations, slot) - (reservations.get(id)?.bundle[slot].count else 0)
 }
 

@@ -179,6 +179,23 @@ fn State.count(edit self, id: OrderId, amount: Amount) {
   if previous is some(ended) { @unfiled_orders[ended.id] = ended }
   @record_ended(broken, :broken)
   if is_new { @file_orders() }
+
+  // Apart from this order, only reserved ones can have changed.
+  prove every other: OrderId {
+    other == id
+      or (old @machine).reservations.has(other)
+      or @recorded(other) == (old self).recorded(other)
+  }
+
+  prove every other, held in (old @machine).reservations {
+    other == id
+      or (@recorded(other) is some(order)
+        and order.id == other
+        and order.amount == held.amount
+        and order.cycle == held.cycle
+        and order.fate is :reserved | :broken
+        and reservations.makes(order.bundle, order.amount))
+  }
 }
 
 fn State.reserve(edit self, id: OrderId, amount: Amount, expires_at: Moment?) {
@@ -207,11 +224,11 @@ fn State.record_ended(edit self, ended: Reservations, fate: Fate) {
   claim identical(@machine, old @machine) and identical(@closed_cycles, old @closed_cycles)
   claim identical(@past_orders, old @past_orders)
   claim every id: OrderId {
-    @unfiled_orders.get(id)
+    @past_order(id)
       == if ended.get(id) is some(held) {
         some(held.as_order(id, fate))
       } else {
-        (old @unfiled_orders).get(id)
+        (old self).past_order(id)
       }
   }
 
@@ -220,10 +237,7 @@ fn State.record_ended(edit self, ended: Reservations, fate: Fate) {
 
 fn State.file_orders(edit self) {
   claim identical(@machine, old @machine) and identical(@closed_cycles, old @closed_cycles)
-  claim @unfiled_orders.is_empty()
-  claim every id: OrderId {
-    @past_orders.row(id) == ((old @unfiled_orders).get(id) else (old @past_orders).row(id))
-  }
+  claim every id: OrderId { @past_order(id) == (old self).past_order(id) }
 
   for id, ended in @unfiled_orders { @past_orders.insert(id, ended) }
   @unfiled_orders = Map()
@@ -251,6 +265,10 @@ pub spec fn State.recorded(self, id: OrderId) -> Order? {
     }
   }
 
+  @past_order(id)
+}
+
+spec fn State.past_order(self, id: OrderId) -> Order? {
   @unfiled_orders.get(id) else @past_orders.row(id)
 }
 
