@@ -69,6 +69,8 @@ PROTOCOL.md gives each request's rules. These are the ones that a caller is leas
   then jammed, then busy or too_many_reservations, and notes_held last.
 - A new order that's refused isn't recorded, so its id can be sent again. If a reserved order's COUNT
   is refused, the reservation stands.
+- A RETRACT that gets unknown_order doesn't stop an order that arrives later. RESERVE and then RETRACT
+  does, once it gets a final fate.
 - A reserved order isn't open. It doesn't hold up LOAD or other orders, it outlasts jams, power losses
   and restarts, and RETRACT cancels it even on a stopped machine.
 - Faults and LOAD take no heed of holds. Afterward, older reservations are served first, so a reserved

@@ -103,6 +103,20 @@ gave up during its count.
 A new mix changes neither a reservation's age nor its deadline. One that ends uncounted frees its
 notes, and keeps the bundle and the cycle that it last had.
 
+## Calling off an order
+**unknown_order doesn't mean that an order won't be paid.** A RETRACT can overtake a COUNT or a RESERVE
+that was sent on another connection, even one that you've since closed. It then gets unknown_order, and
+records nothing. If the late COUNT and its PRESENT arrive afterward, the customer is paid.
+
+To call off an order that's in doubt:
+1. Send RESERVE with its id and its amount. That records the id if it's new, and moves no notes.
+2. Send RETRACT.
+
+**Only a final fate settles it,** and that fate says whether it was paid. Late requests for the order
+then move nothing. A refusal of either request settles nothing, and nor does a lost reply. A RESERVE
+that gets no_power or notes_held, for example, leaves the id unknown. Send both again once the cause has
+passed.
+
 ## Faults
 Nothing goes wrong unless you inject it, so a test is repeatable. **INJECT** arms a fault, which lets
 `skip` motions of one kind pass, and strikes the next. If several are due at once, they strike
@@ -207,7 +221,7 @@ One u8, the reason. A refused request has no effect, except that `not_saved` may
 | 2 | bad_value | A field is out of range. |
 | 3 | not_saved | The server's own disk failed, it has no memory for a LOAD or a new order, or it's shutting down, so the outcome is unknown. A query gets this too, if it finds a timeout or an expiry that can't be saved. |
 | 4 | unknown_cycle | That cycle hasn't begun. |
-| 5 | unknown_order | No order has that id. |
+| 5 | unknown_order | No order has that id yet. One may still arrive (see "Calling off an order"). |
 | 6 | conflict | That id was used for another amount. |
 | 7 | busy | An order's bundle is still in the machine. |
 | 8 | too_many_faults | 255 faults are armed already. |

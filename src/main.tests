@@ -606,6 +606,28 @@ test "when hosts race to collect and cancel a reservation, its notes are paid on
   })
 }
 
+test "a RETRACT that overtakes its order doesn't stop it" {
+  with_loaded_machine(() => {
+    expect send(retract(1)) == "refused: unknown_order"
+    _ = send(count(1, 100) + present(1), "late")
+    expect send(take_bundle(1)) == "order 1 for 100 taken 50x2"
+  })
+}
+
+test "RESERVE and then RETRACT calls off an order that hasn't arrived" {
+  with_server(() => {
+    _ = send(load([(50, 10)]))
+    expect send(retract(1)) == "refused: unknown_order"
+    expect send(reserve(1, 100)) == "order 1 for 100 reserved 50x2"
+    expect send(retract(1)) == "order 1 for 100 canceled 50x2"
+    for request in [count(1, 100), present(1), take_bundle(1)] {
+      expect send(request, "late") == "order 1 for 100 canceled 50x2"
+    }
+
+    expect send(counters()) == "cycle 1; 50x10: cassette 10"
+  })
+}
+
 test "255 orders can be reserved" {
   with_server(() => {
     _ = send(load([(10, 300)]))
