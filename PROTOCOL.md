@@ -44,9 +44,16 @@ counters, and the old cycle's can still be read. An unused slot is all zeros. Sl
 denomination.
 
 **PURGE** runs one cassette down to `level` notes, by moving the rest to the reject bin, however many
-they are. If it's already that low, or its slot is unused or not yet loaded, nothing moves, so a repeat
-is safe. Notes that are held for reservations count toward the level, but are never purged. **If more
-are held than the level, the cassette keeps just those,** so look at the reply to see what's left.
+they are. If it's already that low, or its slot is unused or not yet loaded, nothing moves. Notes that
+are held for reservations count toward the level, but are never purged. **If more are held than the
+level, the cassette keeps just those,** so look at the reply to see what's left.
+
+**A repeat can move more notes.** PURGE has no id, so one that isn't refused moves notes exactly when
+the cassette is above the level and has free notes. For a repeat, that's in just two cases:
+- A LOAD came between, and the new cassette is above the level and has free notes.
+- The earlier PURGE stopped at held notes, some of those are now free, and the cassette is still above
+  the level. Notes are freed when their reservation is canceled, expires, is broken or gets another
+  mix, or when a fault makes its own COUNT leave them unpicked.
 
 The cycle goes on, and sensors and later mixes go by the notes that are left. PURGE is no motion, so no
 fault strikes it, and it uses up none of a fault's skip. Any other slot number is bad_value. After

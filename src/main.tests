@@ -1023,6 +1023,18 @@ test "a purge stops at the held notes, so their order still gets them" {
   })
 }
 
+test "a repeated purge moves nothing until held notes are freed" {
+  with_server(() => {
+    _ = send(load([(50, 10)]) + reserve(1, 100))
+    for _ in 0..2 {
+      expect send(purge(1, 0)) == "cycle 1; 50x10: cassette 2 reject_bin 8"
+    }
+
+    _ = send(retract(1))
+    expect send(purge(1, 0)) == "cycle 1; 50x10: reject_bin 10"
+  })
+}
+
 test "a purge takes a reservation's notes once it's canceled or overdue" {
   with_loaded_machine(() => {
     _ = send(reserve(1, 100, 30_000) + purge(1, 0))
