@@ -1,15 +1,13 @@
 # Notes
 
 ## Open questions
-- **Should PURGE take notes that are held for reservations?** Its ticket says to bring the cassette
-  down to the level, and doesn't mention them. But rules 7 and 8 promise a reserved order its notes
-  unless a fault strikes or the cassettes are exchanged, and PURGE is neither. So it takes only free
-  notes. If more are held than the level, it stops at the held ones, with no refusal, and its reply
-  shows more than was asked for. With 10×50 loaded and two held, PURGE to 0 leaves two. To empty that
-  cassette, RETRACT the reservation and PURGE again. Taking them would need an exception to rule 8.
+- **Which bundle does a broken order show, if one count gave it a new mix and then broke it?** The
+  protocol says the one that it last held, so it shows the new mix, which no caller saw it hold. LOAD
+  1×40, 4×20, and RESERVE 1 for 60, which holds 3×20. After two doubles in a COUNT for 20, order 1 is
+  broken with 1×40 and 1×20.
 
 ## Settled questions
-SPEC.md is a short brief. The owner has accepted these nine readings of it.
+SPEC.md is a short brief. The owner has accepted these readings of it.
 
 - **What is a "permitted" mix?** At most 50 notes, from four cassettes, with no more from a cassette
   than it holds.
@@ -31,6 +29,11 @@ SPEC.md is a short brief. The owner has accepted these nine readings of it.
   reserved order its notes whatever orders came between. So one that's already reserved can still be
   counted, be canceled or expire then. To keep that bounded, a new RESERVE gets not_saved once 70% of
   the memory limit is used, ahead of its other refusals.
+- **Should PURGE take notes that are held for reservations?** No. It stops at them, with no refusal.
+- **Should LOAD look for mixes that pay every reservation?** No. It gives each its cheapest mix, oldest
+  first, even where other mixes would have paid them all.
+- **Can setting the clock back undo a deadline?** Yes, if it passed while the server was stopped, and the
+  clock is set back before the server starts.
 
 ## Rules that must always hold
 1. A bundle that's presented totals exactly the amount that was asked for.
