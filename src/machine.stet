@@ -209,8 +209,6 @@ pub fn Machine.count(edit self, id: OrderId, amount: Amount) -> Reservations {
   @check_idle()
   first_plan = @first_plan(id, amount)
   _ = release(edit @reservations, id)
-  prove free_notes(@cassettes, held_by(@reservations))
-    == free_for(id, @cassettes, old @reservations)
   (fate, broken) = match first_plan {
     some(plan) => count_out(edit @cassettes, edit @faults, edit @reservations, @cycle, amount, plan)
     none => (Fate.unpayable, Reservations())

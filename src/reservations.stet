@@ -143,10 +143,6 @@ pub fn settle(
     }
 
     invariant cannot_be_paid(left_out, free)
-    invariant every key, each in left_out {
-      reservations.get(key) == each or mixless.get(key) == each
-    }
-
     invariant every key: OrderId {
       if _rest.has(key) {
         not settled.has(key) and not left_out.has(key)

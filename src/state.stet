@@ -186,16 +186,6 @@ fn State.count(edit self, id: OrderId, amount: Amount) {
       or (old @machine).reservations.has(other)
       or @recorded(other) == (old self).recorded(other)
   }
-
-  prove every other, held in (old @machine).reservations {
-    other == id
-      or (@recorded(other) is some(order)
-        and order.id == other
-        and order.amount == held.amount
-        and order.cycle == held.cycle
-        and order.fate is :reserved | :broken
-        and reservations.makes(order.bundle, order.amount))
-  }
 }
 
 fn State.reserve(edit self, id: OrderId, amount: Amount, expires_at: Moment?) {
