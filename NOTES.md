@@ -32,8 +32,8 @@ SPEC.md is a short brief. The owner has accepted these readings of it.
 - **Should PURGE take notes that are held for reservations?** No. It stops at them, with no refusal.
 - **Should LOAD look for mixes that pay every reservation?** No. It gives each its cheapest mix, oldest
   first, even where other mixes would have paid them all.
-- **Can setting the clock back undo a deadline?** Yes, if it passed while the server was stopped, and the
-  clock is set back before the server starts.
+- **Can setting the clock back undo a deadline?** Yes, if it passed while the server was stopped, and
+  the clock is set back before the server starts.
 
 ## Rules that must always hold
 1. A bundle that's presented totals exactly the amount that was asked for.

@@ -77,6 +77,7 @@ pub fn count_out(
         and not can_pay_from_free(cassettes, amount, held_by(by_age))
     }
 
+    // The notes that were free at the start only dwindle, so once they can't pay, they never can.
     spec unheld = free_notes(cassettes, held_by(by_age))
     fate = stack(edit cassettes, edit faults, amount, plan, held_by(reservations))
     spec left = unwasted(old cassettes, cassettes, free_notes(old cassettes, held_by(by_age)))
