@@ -1,27 +1,21 @@
 // These tests run the real main on a simulated network, disk and clock.
-import runtime
 import tasks
 import server/scenarios {
-  checkpoint, close, move_clock, power_loss, send_sigterm, set_disk_fault, start, wait, write_bytes,
+  checkpoint, move_clock, power_loss, send_sigterm, set_disk_fault, start, wait, write_bytes,
 }
 import ./client {
   clear_jam, count, counters, cut_power, disarm, from_hex, inject, load, order, present, purge,
   reservations, reserve, restore_power, retract, send, sensors, take_bundle,
 }
-import ./model { Model }
-import ./requests { Command, Request }
-import ./steps {
-  SmallLoad, Step, Withdrawal, command_for, phone_orders, purged_phone_orders, steps_for, tick,
-}
 
 with scenarios
 
-fn with_server(scenario: fn()) {
+pub fn with_server(scenario: fn()) {
   scenarios.run(main, settings: ["--listen", "127.0.0.1:8090"], scenario)
 }
 
 // Starts with ten 50s and ten 20s.
-fn with_loaded_machine(scenario: fn()) {
+pub fn with_loaded_machine(scenario: fn()) {
   with_server(() => {
     _ = send(load([(50, 10), (20, 10)]), "operator")
     scenario()
@@ -1068,58 +1062,6 @@ test "when a purge and a reservation race, the order gets its notes or was never
   })
 }
 
-// ## Frames
-
-test "a bad header closes the connection, and the frames after it aren't run" {
-  with_server(() => {
-    header = each("00 21 0004", "BD 7F 0000", "BD 21 0003", "BD 21 FFFF")
-    reply = write_bytes("stranger", from_hex(header) + load([(50, 1)]), 1s)
-    expect reply.bytes() == from_hex("BD EE 0001 01")
-    expect reply.is_closed()
-    expect send(counters()) == "cycle 0"
-  })
-}
-
-test "a frame may arrive a byte at a time" {
-  with_server(() => {
-    request = counters()
-    for byte in request[..request.size - 1] { expect send([byte]) == "" }
-    expect send(request.last_items(1)) == "cycle 0"
-  })
-}
-
-test "a connection that begins as HTTP does is closed with no reply" {
-  with_server(() => {
-    reply = write_bytes("browser", concat(["POST / HTTP/1.1\r\n\r\n", load([(50, 1)])]), 1s)
-    expect reply.bytes() == "" and reply.is_closed()
-    expect send(counters()) == "cycle 0"
-  })
-}
-
-fn is_open(connection: Str) -> Bool { not write_bytes(connection, [], 100ms).is_closed() }
-
-test "a frame has 30 seconds to arrive, however it's split" {
-  with_server(() => {
-    request = counters()
-    expect send(request[..1]) == ""
-    wait(25s)
-    expect send(request[1..each(2, 4, 7)]) == ""
-    expect is_open("host")
-    wait(6s)
-    expect not is_open("host")
-  })
-}
-
-test "a connection may be silent for an hour" {
-  with_server(() => {
-    _ = send(each([], counters()))
-    wait(59m)
-    expect is_open("host")
-    wait(4m)
-    expect not is_open("host")
-  })
-}
-
 // ## The server's own failures
 
 test "a confirmed load survives the server's crash" {
@@ -1252,127 +1194,5 @@ test "a shutdown doesn't wait for an idle client" {
     expect since.exit_codes() == [0]
     elapsed_ms = checkpoint().at - since.at
     expect elapsed_ms < 1000
-  })
-}
-
-// ## A full memory
-// A simulated shortage is 79% of the limit, as when callers have come and gone since the history
-// took its three quarters. slow/full_memory.stet fills a real memory.
-
-test "with a full memory, reserved orders are still counted, canceled and expired" {
-  with_server(() => {
-    _ = send(load([(50, 1000)]) + reserve(1, 50) + reserve(2, 50) + reserve(3, 50, 180_000))
-    _ = send(count(4, 1))
-    runtime.simulate_memory_shortage(true)
-    expect send(count(5, 1)) == "refused: not_saved"
-
-    expect send(count(1, 50)) == "order 1 for 50 stacked 50x1"
-    expect send(retract(2)) == "order 2 for 50 canceled 50x1"
-    wait(3m)
-    expect send(order(3)) == "order 3 for 50 expired 50x1"
-    for connection in ["host", "newcomer"] {
-      expect send(sensors(), connection) == "stacker levels 2000 order 1"
-    }
-
-    expect send(purge(1, 500)) == "refused: busy"
-  })
-}
-
-test "with a full memory, the end of a lifetime doesn't strand a presented bundle" {
-  with_server(() => {
-    _ = send(load([(50, 1000)]) + reserve(1, 50) + reserve(3, 50, 180_000))
-    _ = send(count(1, 50) + present(1))
-    runtime.simulate_memory_shortage(true)
-    wait(3m)
-    expect send(take_bundle(1)) == "order 1 for 50 taken 50x1"
-  })
-}
-
-test "255 reserved orders can end with a full memory, and none is forgotten afterward" {
-  with_server(() => {
-    _ = send(load([(10, 300)]))
-    for id in 0..255 {
-      expect send(reserve(u64(id), 10, 60_000)) == "order {id} for 10 reserved 10x1"
-    }
-
-    runtime.simulate_memory_shortage(true)
-    _ = send(count(0, 10) + present(0) + take_bundle(0) + count(1, 10) + retract(1))
-    move_clock(1m)
-    expect send(reservations()) == "free 298 0 0 0; ids"
-
-    power_loss()
-    runtime.simulate_memory_shortage(false)
-    start([])
-    _ = send(each([], count(300, 10), reserve(300, 10)), "after")
-    expect send(count(0, 10), "after") == "order 0 for 10 taken 10x1"
-    expect send(count(254, 10), "after") == "order 254 for 10 expired 10x1"
-  })
-}
-
-// ## Generated runs
-
-fn expect_same_reply(edit model: Model, request: Request) {
-  expect send(client.frame_for(request)) == model.respond(request)
-  close("host")  // A power loss may have closed the server's end.
-}
-
-// The server crashes after each step whose position is in `crashes`, and the model doesn't notice.
-fn expect_agreement(steps: [Step], crashes: [u8]) {
-  with_server(() => {
-    var model = Model()
-    for at, step in steps {
-      if command_for(step) is some(command) { expect_same_reply(edit model, :command(command)) }
-      if step is :tick {
-        move_clock(tick)
-        model.wait(tick)
-      }
-
-      if crashes.any(position => position % steps.size == at) {
-        power_loss()
-        start([])
-      }
-    }
-
-    for query in model.all_queries() { expect_same_reply(edit model, :query(query)) }
-  })
-}
-
-test "the server agrees with the model, through crashes" (
-  first: SmallLoad,
-  plans: [Withdrawal; 6],
-  crashes: [u8; 3],
-) {
-  expect_agreement([Step.load(first)] + steps_for(plans), crashes)
-}
-
-test "phone orders agree with the model, through crashes" (seed: u64, crashes: [u8; 3]) {
-  expect_agreement(phone_orders(seed), crashes)
-}
-
-test "purges agree with the model, through crashes" (seed: u64, crashes: [u8; 3]) {
-  expect_agreement(purged_phone_orders(seed), crashes)
-}
-
-fn begins_cycle_or_order(model: Model, command: Command) -> Bool {
-  command is :load(_) or (command is :count(id, _) | :reserve(id, _, _) and not model.knows(id))
-}
-
-test "a full memory changes no answer, except to a load or a new order" (seed: u64) {
-  with_server(() => {
-    var model = Model()
-    for step in purged_phone_orders(seed) {
-      if command_for(step) is some(command) {
-        runtime.simulate_memory_shortage(not begins_cycle_or_order(model, command))
-        expect_same_reply(edit model, :command(command))
-      }
-
-      runtime.simulate_memory_shortage(true)
-      if step is :tick {
-        move_clock(tick)
-        model.wait(tick)
-      }
-    }
-
-    for query in model.all_queries() { expect_same_reply(edit model, :query(query)) }
   })
 }

@@ -1,0 +1,62 @@
+// What still works once the memory is full.
+import runtime
+import server/scenarios { move_clock, power_loss, start, wait }
+import ../client {
+  count, load, order, present, purge, reservations, reserve, retract, send, sensors, take_bundle,
+}
+import ../main { with_server }
+
+with scenarios
+
+// A simulated shortage is 79% of the limit, as when callers have come and gone since the history
+// took its three quarters. slow/full_memory.stet fills a real memory.
+
+test "with a full memory, reserved orders are still counted, canceled and expired" {
+  with_server(() => {
+    _ = send(load([(50, 1000)]) + reserve(1, 50) + reserve(2, 50) + reserve(3, 50, 180_000))
+    _ = send(count(4, 1))
+    runtime.simulate_memory_shortage(true)
+    expect send(count(5, 1)) == "refused: not_saved"
+
+    expect send(count(1, 50)) == "order 1 for 50 stacked 50x1"
+    expect send(retract(2)) == "order 2 for 50 canceled 50x1"
+    wait(3m)
+    expect send(order(3)) == "order 3 for 50 expired 50x1"
+    for connection in ["host", "newcomer"] {
+      expect send(sensors(), connection) == "stacker levels 2000 order 1"
+    }
+
+    expect send(purge(1, 500)) == "refused: busy"
+  })
+}
+
+test "with a full memory, the end of a lifetime doesn't strand a presented bundle" {
+  with_server(() => {
+    _ = send(load([(50, 1000)]) + reserve(1, 50) + reserve(3, 50, 180_000))
+    _ = send(count(1, 50) + present(1))
+    runtime.simulate_memory_shortage(true)
+    wait(3m)
+    expect send(take_bundle(1)) == "order 1 for 50 taken 50x1"
+  })
+}
+
+test "255 reserved orders can end with a full memory, and none is forgotten afterward" {
+  with_server(() => {
+    _ = send(load([(10, 300)]))
+    for id in 0..255 {
+      expect send(reserve(u64(id), 10, 60_000)) == "order {id} for 10 reserved 10x1"
+    }
+
+    runtime.simulate_memory_shortage(true)
+    _ = send(count(0, 10) + present(0) + take_bundle(0) + count(1, 10) + retract(1))
+    move_clock(1m)
+    expect send(reservations()) == "free 298 0 0 0; ids"
+
+    power_loss()
+    runtime.simulate_memory_shortage(false)
+    start([])
+    _ = send(each([], count(300, 10), reserve(300, 10)), "after")
+    expect send(count(0, 10), "after") == "order 0 for 10 taken 10x1"
+    expect send(count(254, 10), "after") == "order 254 for 10 expired 10x1"
+  })
+}
