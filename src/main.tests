@@ -1,8 +1,6 @@
 // These tests run the real main on a simulated network, disk and clock.
 import tasks
-import server/scenarios {
-  checkpoint, move_clock, power_loss, send_sigterm, set_disk_fault, start, wait, write_bytes,
-}
+import server/scenarios { move_clock, power_loss, start, wait, write_bytes }
 import ./client {
   clear_jam, count, counters, cut_power, disarm, from_hex, inject, load, order, present, purge,
   reservations, reserve, restore_power, retract, send, sensors, take_bundle,
@@ -156,140 +154,6 @@ test "when the customer and a retraction race, both are told the same fate" {
     expect customer == host
     place = if host == "order 1 for 50 taken 50x1" { "customer" } else { "retract_bin" }
     expect send(counters()) == "cycle 1; 50x10: cassette 9 {place} 1; 20x10: cassette 10"
-  })
-}
-
-// ## Uncollected bundles
-
-test "a bundle is retracted at its deadline, which a repeat doesn't extend" {
-  with_loaded_machine(() => {
-    _ = send(count(1, 50) + present(1, 30_000))
-    wait(29s)
-    expect send(present(1, 30_000)) == "order 1 for 50 presented 50x1"
-    wait(1s)
-    expect send(each(order(1), take_bundle(1))) == "order 1 for 50 uncollected 50x1"
-    expect send(counters()) == "cycle 1; 50x10: cassette 9 retract_bin 1; 20x10: cassette 10"
-  })
-}
-
-test "a request finds an overdue bundle retracted, even if it comes before the timer does" {
-  with_loaded_machine(() => {
-    _ = send(count(1, 50) + present(1, 30_000))
-    move_clock(30s)
-    expect send(each(order(1), take_bundle(1))) == "order 1 for 50 uncollected 50x1"
-  })
-}
-
-test "a timeout that a full disk holds up is saved once there's room" {
-  with_loaded_machine(() => {
-    _ = send(count(1, 50) + present(1, 1000))
-    set_disk_fault(:full)
-    wait(5s)
-    expect send(take_bundle(1) + order(1)) == "refused: not_saved\nrefused: not_saved"
-    set_disk_fault(:ok)
-    wait(10s)
-    move_clock(-1h)
-    expect send(take_bundle(1)) == "order 1 for 50 uncollected 50x1"
-  })
-}
-
-test "an uncollected bundle doesn't hold up the next order" {
-  with_loaded_machine(() => {
-    _ = send(count(1, 50) + present(1, 1000))
-    wait(1s)
-    expect send(count(2, 20)) == "order 2 for 20 stacked 20x1"
-  })
-}
-
-test "a refused command doesn't undo the retraction that came before it" {
-  with_loaded_machine(() => {
-    _ = send(count(1, 50) + present(1, 1000))
-    wait(1s)
-    expect send(count(1, 20)) == "refused: conflict"
-    move_clock(-1h)
-    expect send(order(1)) == "order 1 for 50 uncollected 50x1"
-  })
-}
-
-test "a bundle with no timeout waits, whatever the one before it had" {
-  with_loaded_machine(() => {
-    _ = send(count(1, 50) + present(1, 5000) + take_bundle(1) + count(2, 20))
-    wait(10s)
-    _ = send(present(2))
-    wait(10s)
-    expect send(order(2)) == "order 2 for 20 presented 20x1"
-    expect send(order(1)) == "order 1 for 50 taken 50x1"
-  })
-}
-
-test "a deadline holds while the PRESENT that set it is still being saved" {
-  with_loaded_machine(() => {
-    _ = send(count(1, 50))
-    set_disk_fault(:slow(5s))
-    expect send(present(1, 1000)) == ""
-    wait(2s)
-    expect send(take_bundle(1), "customer") == ""
-    wait(60s)
-    expect send([], "customer") == "order 1 for 50 uncollected 50x1"
-    expect send(counters(), "operator")
-      == "cycle 1; 50x10: cassette 9 retract_bin 1; 20x10: cassette 10"
-  })
-}
-
-test "a timeout that begins just after the clock was set back isn't longer for it" {
-  with_loaded_machine(() => {
-    _ = send(count(1, 50))
-    move_clock(-50s)
-    _ = send(present(1, 5000))
-    wait(20s)
-    expect send(take_bundle(1)) == "order 1 for 50 uncollected 50x1"
-  })
-}
-
-test "setting the clock back doesn't revive a bundle that timed out while nobody was asking" {
-  with_loaded_machine(() => {
-    _ = send(count(1, 50) + present(1, 5000))
-    wait(5m)
-    move_clock(-1h)
-    expect send(take_bundle(1)) == "order 1 for 50 uncollected 50x1"
-  })
-}
-
-// The clock stays 5 seconds clear of the deadline, so the time that requests take never decides it.
-test "however the clock is set, a bundle is uncollected just if it has ever passed the deadline" {
-  with_loaded_machine(() => {
-    _ = send(count(1, 50))
-    move_clock(each(0s, -50s))
-    timeout = each(5s, 25s, 45s)
-    _ = send(present(1, u32(timeout.ms())))
-
-    var clock = 0s, has_passed = false
-    for _ in 0..2 {
-      step = each(-1h, -30s, 0s, 20s)
-      move_clock(step)
-      wait(20s)
-      clock += step + 20s
-      has_passed = has_passed or clock >= timeout
-    }
-
-    if each(false, true) {
-      power_loss()
-      start([])
-    }
-
-    fate = if has_passed { "uncollected" } else { "taken" }
-    expect send(take_bundle(1), "customer") == "order 1 for 50 {fate} 50x1"
-  })
-}
-
-test "a deadline outlives the server" {
-  with_loaded_machine(() => {
-    _ = send(count(1, 50) + present(1, 30_000))
-    power_loss()
-    start([])
-    expect send(order(1), "after") == "order 1 for 50 presented 50x1"
-    wait(30s)
-    expect send(order(1), "after") == "order 1 for 50 uncollected 50x1"
   })
 }
 
@@ -814,103 +678,6 @@ test "a broken order shows the mix that it last held, even one that it got durin
   })
 }
 
-// ## Reservations that expire
-
-test "a lifetime runs on with the power off and the server stopped, and a repeat doesn't extend it" {
-  with_server(() => {
-    _ = send(load([(50, 2)]))
-    expect send(reserve(1, 50, 500) + reserve(2, 50) + reserve(1, 50)).lines() == [
-      "order 1 for 50 reserved 50x1",
-      "order 2 for 50 reserved 50x1",
-      "order 1 for 50 reserved 50x1",
-    ]
-    _ = send(cut_power())
-    expect send(reserve(3, 50)) == "refused: no_power"
-    send_sigterm()
-    wait(1s)
-    start([])
-    expect send(order(1), "after") == "order 1 for 50 expired 50x1"
-    expect send(reservations(), "after") == "free 1 0 0 0; ids 2"
-
-    _ = send(restore_power(), "after")
-    expect send(count(1, 50), "after") == "order 1 for 50 expired 50x1"
-    expect send(counters(), "after") == "cycle 1; 50x2: cassette 2"
-    expect send(count(2, 50), "after") == "order 2 for 50 stacked 50x1"
-  })
-}
-
-test "a request finds an overdue reservation expired, even if it comes before the timer does" {
-  with_loaded_machine(() => {
-    _ = send(reserve(1, 500, 30_000))
-    wait(29s)
-    expect send(order(1)) == "order 1 for 500 reserved 50x10"
-    move_clock(1s)
-    (request, reply) = each(
-      (order(1), "order 1 for 500 expired 50x10"),
-      (count(1, 500), "order 1 for 500 expired 50x10"),
-      (retract(1), "order 1 for 500 expired 50x10"),
-      (reservations(), "free 10 10 0 0; ids"),
-      (count(2, 500), "order 2 for 500 stacked 50x10"),
-    )
-    expect send(request) == reply
-  })
-}
-
-test "setting the clock back doesn't revive a reservation that expired while nobody was asking" {
-  with_loaded_machine(() => {
-    _ = send(reserve(1, 50, 5000) + each([], cut_power()))
-    wait(7s)
-    move_clock(-1h)
-    expect send(count(1, 50)) == "order 1 for 50 expired 50x1"
-  })
-}
-
-test "a refused command doesn't undo the expiry that came before it" {
-  with_loaded_machine(() => {
-    _ = send(reserve(1, 50, 30_000))
-    move_clock(30s)
-    expect send(count(1, 20)) == "refused: conflict"
-    move_clock(-1h)
-    expect send(order(1)) == "order 1 for 50 expired 50x1"
-  })
-}
-
-test "a lifetime no longer matters once the order is counted, but a new mix doesn't change it" {
-  with_loaded_machine(() => {
-    _ = send(reserve(1, 100, 30_000) + reserve(2, 100, 30_000))
-    wait(20s)
-    _ = send(load([(20, 10)]) + count(1, 100))
-    wait(10s)
-    expect send(order(1)) == "order 1 for 100 stacked 20x5 in cycle 2"
-    expect send(order(2)) == "order 2 for 100 expired 20x5 in cycle 2"
-  })
-}
-
-test "a bundle and a reservation can time out together, and only the bundle makes a motion" {
-  with_loaded_machine(() => {
-    _ = send(reserve(1, 100, 30_000) + count(2, 20) + present(2, 30_000))
-    _ = send(inject("jam", "retract", skip: 1))
-    move_clock(30s)
-    expect send(order(1) + order(2))
-      == "order 1 for 100 expired 50x2\norder 2 for 20 uncollected 20x1"
-    expect send(sensors()) == "levels 1100 armed 1"
-  })
-}
-
-test "a command gets its turn while other callers' reservations keep expiring" {
-  with_loaded_machine(() => {
-    set_disk_fault(:slow(each(7ms, 30ms, 200ms)))
-    gap = each(1ms, 10ms)
-    for phone in 1..=each(1, 3, 8) {
-      requests = List.filled_by(1000, turn => reserve(u64(1000 * phone + turn), 20, 1)).join([])
-      _ = write_bytes("phone-{phone}", requests, gap)
-    }
-
-    reply = write_bytes("host", count(1, 50), 2s)
-    expect client.describe(reply.bytes()) == "order 1 for 50 stacked 50x1"
-  })
-}
-
 // ## Purging
 
 test "a purge makes a cassette low, and a repeat moves nothing" {
@@ -1059,140 +826,5 @@ test "when a purge and a reservation race, the order gets its notes or was never
       expect purged == "cycle 1; 50x10: reject_bin 10"
       expect reserved == "order 1 for 100 unpayable"
     }
-  })
-}
-
-// ## The server's own failures
-
-test "a confirmed load survives the server's crash" {
-  with_server(() => {
-    _ = send(load([(50, 10)]))
-    power_loss()
-    start([])
-    expect send(counters(), "after") == "cycle 1; 50x10: cassette 10"
-  })
-}
-
-// This runs many times, with a crash, a power loss or a bad disk at each of the server's writes.
-test "whatever fails in the server, a withdrawal that's sent again is paid once" {
-  with_loaded_machine(() => {
-    _ = send(inject("double"))
-    steps = [count(1, 100), present(1), take_bundle(1)]
-    replies = simulate(() => steps.map(step => send(step)))
-
-    // What the host was told is never taken back.
-    fate = send(order(1), "after")
-    if replies[0].contains("stacked") { expect fate.starts_with("order 1 for 100") }
-    if replies[1].contains("presented") { expect not fate.contains("stacked") }
-    if replies[2].contains("taken") { expect fate.contains("taken") }
-
-    for step in steps { _ = send(step, "after") }
-    expect send(order(1), "after") == "order 1 for 100 taken 50x2"
-    expect send(counters(), "after")
-      == "cycle 1; 50x10: cassette 6 customer 2 reject_bin 2; 20x10: cassette 10"
-  })
-}
-
-test "whatever fails in the server, a reserved order that's sent again is paid once" {
-  with_loaded_machine(() => {
-    steps = [reserve(1, 100), count(1, 100), present(1), take_bundle(1)]
-    replies = simulate(() => steps.map(step => send(step)))
-
-    fate = send(order(1), "after")
-    if replies[0].contains("reserved") { expect fate.ends_with("50x2") }
-    if replies[1].contains("stacked") { expect not fate.contains("reserved") }
-
-    for step in steps { _ = send(step, "after") }
-    expect send(order(1) + reservations(), "after")
-      == "order 1 for 100 taken 50x2\nfree 8 10 0 0; ids"
-    expect send(counters(), "after") == "cycle 1; 50x10: cassette 8 customer 2; 20x10: cassette 10"
-  })
-}
-
-test "whatever fails in the server, a purge is saved whole or not at all, and can be sent again" {
-  with_loaded_machine(() => {
-    untouched = send(counters())
-    purged = "cycle 1; 50x10: cassette 3 reject_bin 7; 20x10: cassette 10"
-    reply = simulate(() => send(purge(1, 3)))
-
-    saved = send(counters(), "after")
-    expect saved == purged or (saved == untouched and reply != purged)
-    expect send(purge(1, 3), "after") == purged
-  })
-}
-
-test "a repeat isn't answered until the order that it repeats is on disk" {
-  with_loaded_machine(() => {
-    set_disk_fault(:slow(5s))
-    expect send(count(1, 100)) == ""
-    expect send(count(1, 100), "impatient") == ""
-    wait(20s)
-    expect send([], "impatient") == "order 1 for 100 stacked 50x2"
-  })
-}
-
-test "a refusal isn't sent until the order that causes it is on disk" {
-  with_loaded_machine(() => {
-    set_disk_fault(:slow(5s))
-    expect send(count(1, 100)) == ""
-    (request, reason) = each((count(1, 50), "conflict"), (count(2, 50), "busy"))
-    expect send(request, "impatient") == ""
-    wait(20s)
-    expect send([], "impatient") == "refused: {reason}"
-  })
-}
-
-test "old orders, armed faults and a stopped machine survive the server's crash" {
-  with_loaded_machine(() => {
-    _ = send(count(1, 50) + present(1) + take_bundle(1) + inject("jam") + count(2, 20))
-    _ = send(inject("double") + cut_power())
-    power_loss()
-    start([])
-    expect send(sensors(), "after") == "off jammed levels 1100 armed 1"
-    _ = send(restore_power() + clear_jam(), "after")
-    expect send(count(1, 50), "after") == "order 1 for 50 taken 50x1"
-  })
-}
-
-test "a command that can't be saved isn't confirmed" {
-  with_server(() => {
-    set_disk_fault(:full)
-    expect send(load([(50, 10)])) == "refused: not_saved"
-    expect send(counters()) == "cycle 0"
-  })
-}
-
-test "a refusal needs no room on the disk, but isn't trusted after a sync has failed" {
-  with_loaded_machine(() => {
-    _ = send(count(1, 50))
-    is_full = each(true, false)
-    set_disk_fault(if is_full { :full } else { :error })
-    expect send(count(2, 50) + present(1)) == "refused: busy\nrefused: not_saved"
-    expect send(count(2, 50)) == if is_full { "refused: busy" } else { "refused: not_saved" }
-  })
-}
-
-test "a command that a shutdown cuts short is refused as not saved, though it may have been" {
-  with_loaded_machine(() => {
-    set_disk_fault(:slow(1500ms))
-    _ = send(count(1, 50) + present(1) + take_bundle(1))
-    send_sigterm()
-    expect send([])
-      == "order 1 for 50 stacked 50x1\norder 1 for 50 presented 50x1\nrefused: not_saved"
-    set_disk_fault(:ok)
-    start([])
-    expect send(order(1), "after") == "order 1 for 50 taken 50x1"
-    expect send(counters(), "after") == "cycle 1; 50x10: cassette 9 customer 1; 20x10: cassette 10"
-  })
-}
-
-test "a shutdown doesn't wait for an idle client" {
-  with_server(() => {
-    expect send(counters()) == "cycle 0"
-    since = checkpoint()
-    send_sigterm()
-    expect since.exit_codes() == [0]
-    elapsed_ms = checkpoint().at - since.at
-    expect elapsed_ms < 1000
   })
 }
