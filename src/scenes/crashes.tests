@@ -1,8 +1,8 @@
 // The server's own failures: crashes, bad disks and shutdowns.
-import server/scenarios { checkpoint, power_loss, send_sigterm, set_disk_fault, start, wait }
+import server/scenarios { checkpoint, kill, power_loss, send_sigterm, set_disk_fault, start, wait }
 import ../client {
   clear_jam, count, counters, cut_power, inject, load, order, present, purge, reservations, reserve,
-  restore_power, send, sensors, take_bundle,
+  restore_power, retract, send, sensors, take_bundle,
 }
 import ../main { with_loaded_machine, with_server }
 
@@ -138,5 +138,18 @@ test "a shutdown doesn't wait for an idle client" {
     expect since.exit_codes() == [0]
     elapsed_ms = checkpoint().at - since.at
     expect elapsed_ms < 1000
+  })
+}
+
+test "a canceled reservation survives a kill, both before and after the next order" {
+  with_server(() => {
+    _ = send(load([(50, 10)]) + reserve(1, 100) + retract(1) + load([(20, 10)]))
+    for connection in ["after", "later"] {
+      kill()
+      start([])
+      expect send(count(1, 60), connection) == "refused: conflict"
+      expect send(count(1, 100), connection) == "order 1 for 100 canceled 50x2"
+      expect send(count(2, 20), connection) == "order 2 for 20 stacked 20x1 in cycle 2"
+    }
   })
 }

@@ -2,9 +2,10 @@
 import runtime
 import server/scenarios { move_clock, power_loss, start, wait }
 import ../client {
-  count, load, order, present, purge, reservations, reserve, retract, send, sensors, take_bundle,
+  count, counters, cut_power, inject, load, order, present, purge, reservations, reserve,
+  restore_power, retract, send, sensors, take_bundle,
 }
-import ../main { with_server }
+import ../main { with_loaded_machine, with_server }
 
 with scenarios
 
@@ -58,5 +59,36 @@ test "255 reserved orders can end with a full memory, and none is forgotten afte
     _ = send(each([], count(300, 10), reserve(300, 10)), "after")
     expect send(count(0, 10), "after") == "order 0 for 10 taken 10x1"
     expect send(count(254, 10), "after") == "order 254 for 10 expired 10x1"
+  })
+}
+
+test "a full memory is a new RESERVE's first refusal, and a new COUNT's or a LOAD's last" {
+  with_server(() => {
+    _ = send(load([(50, 10)]) + reserve(1, 50) + reserve(2, 100))
+    runtime.simulate_memory_shortage(true)
+    expect send(reserve(1, 50)) == "order 1 for 50 reserved 50x1"
+    expect send(reserve(1, 100)) == "refused: conflict"
+    expect send(count(1, 50)) == "order 1 for 50 stacked 50x1"
+
+    newcomers = count(3, 50) + load([(20, 10)]) + reserve(3, 50)
+    expect send(newcomers) == "refused: busy\nrefused: busy\nrefused: not_saved"
+    _ = send(cut_power())
+    expect send(newcomers) == "refused: no_power\nrefused: no_power\nrefused: not_saved"
+    _ = send(restore_power() + inject("jam"))
+    expect send(newcomers) == "refused: not_saved\nrefused: not_saved\nrefused: not_saved"
+
+    expect send(order(3)) == "refused: unknown_order"
+    expect send(sensors()) == "levels 1000 armed 1"
+    expect send(order(2)) == "order 2 for 100 reserved 50x2"
+    expect send(counters()) == "cycle 1; 50x10: cassette 9 reject_bin 1"
+  })
+}
+
+test "a machine's first COUNT adds nothing to the history, so a full memory lets it through" {
+  with_loaded_machine(() => {
+    runtime.simulate_memory_shortage(true)
+    expect send(count(1, 50)) == "order 1 for 50 stacked 50x1"
+    _ = send(retract(1))
+    expect send(count(2, 50)) == "refused: not_saved"
   })
 }

@@ -157,3 +157,14 @@ test "when a purge and a reservation race, the order gets its notes or was never
     }
   })
 }
+
+test "a repeated purge takes the held notes that a jam left unpicked" {
+  with_server(() => {
+    _ = send(load([(50, 10)]) + reserve(1, 150))
+    expect send(purge(1, 0)) == "cycle 1; 50x10: cassette 3 reject_bin 7"
+    _ = send(inject("jam", skip: 1))
+    expect send(count(1, 150)) == "order 1 for 150 jammed 50x1"
+    _ = send(clear_jam())
+    expect send(purge(1, 0)) == "cycle 1; 50x10: reject_bin 9 uncertain 1"
+  })
+}

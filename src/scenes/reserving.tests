@@ -1,6 +1,6 @@
 // Holding notes for an order, and who keeps them when there are too few.
 import tasks
-import server/scenarios { power_loss, start }
+import server/scenarios { power_loss, start, write_bytes }
 import ../client {
   clear_jam, count, counters, cut_power, inject, load, order, present, reservations, reserve,
   restore_power, retract, send, sensors, take_bundle,
@@ -119,6 +119,18 @@ test "RESERVE and then RETRACT calls off an order that hasn't arrived" {
     }
 
     expect send(counters()) == "cycle 1; 50x10: cassette 10"
+  })
+}
+
+test "a refused RESERVE and then RETRACT doesn't call off an order, until both are sent again" {
+  with_server(() => {
+    _ = send(load([(50, 10)]) + cut_power())
+    call_off = reserve(1, 100) + retract(1)
+    expect send(call_off) == "refused: no_power\nrefused: unknown_order"
+    _ = send(restore_power())
+    expect send(count(1, 100), "late") == "order 1 for 100 stacked 50x2"
+    expect send(call_off) == "order 1 for 100 stacked 50x2\norder 1 for 100 canceled 50x2"
+    expect send(counters()) == "cycle 1; 50x10: cassette 8 reject_bin 2"
   })
 }
 
@@ -256,7 +268,7 @@ test "a load chooses the cheapest mix, even if the new cassettes have the old on
 
 test "a count starts again on a note that a reservation can no longer use" {
   with_server(() => {
-    _ = send(load([(50, 3)]) + reserve(1, 100) + inject("double"))
+    _ = send(load([(50, 3)]) + reserve(1, 100) + each([], reserve(2, 50)) + inject("double"))
     expect send(count(2, 50)) == "order 2 for 50 stacked 50x1"
     expect send(order(1)) == "order 1 for 100 broken 50x2"
     expect send(counters()) == "cycle 1; 50x3: stacker 1 reject_bin 2"
@@ -268,6 +280,17 @@ test "a count that starts again meets faults as usual" {
     _ = send(load([(50, 3)]) + reserve(1, 100) + inject("double") + inject("jam"))
     expect send(count(2, 50)) == "order 2 for 50 jammed"
     expect send(order(1)) == "order 1 for 100 broken 50x2"
+    expect send(counters()) == "cycle 1; 50x3: reject_bin 2 uncertain 1"
+  })
+}
+
+test "a power loss after a count has started again still breaks the reservation" {
+  with_server(() => {
+    _ = send(load([(50, 3)]) + reserve(1, 100) + reserve(2, 50))
+    _ = send(inject("double") + inject("power_loss"))
+    reply = write_bytes("dropped", count(2, 50), 1s)
+    expect reply.bytes() == "" and reply.is_closed()
+    expect send(order(2) + order(1)) == "order 2 for 50 power_lost\norder 1 for 100 broken 50x2"
     expect send(counters()) == "cycle 1; 50x3: reject_bin 2 uncertain 1"
   })
 }

@@ -1,6 +1,6 @@
 // Bundles that aren't collected, and reservations that expire.
 import server/scenarios {
-  move_clock, power_loss, send_sigterm, set_disk_fault, start, wait, write_bytes,
+  kill, move_clock, power_loss, send_sigterm, set_disk_fault, start, wait, write_bytes,
 }
 import ../client {
   count, counters, cut_power, inject, load, order, present, reservations, reserve, restore_power,
@@ -238,5 +238,19 @@ test "a command gets its turn while other callers' reservations keep expiring" {
 
     reply = write_bytes("host", count(1, 50), 2s)
     expect client.describe(reply.bytes()) == "order 1 for 50 stacked 50x1"
+  })
+}
+
+test "deadlines that passed while the server was down take effect before a first LOAD" {
+  with_server(() => {
+    _ = send(load([(50, 10)]) + reserve(1, 100, 500) + count(2, 50) + present(2, 500))
+    kill()
+    wait(1s)
+    start([])
+    expect send(load([(20, 5)]), "after") == "cycle 2; 20x5: cassette 5"
+    expect send(order(1), "after") == "order 1 for 100 expired 50x2"
+    expect send(order(2), "after") == "order 2 for 50 uncollected 50x1"
+    expect send(reservations(), "after") == "free 5 0 0 0; ids"
+    expect send(counters(1), "after") == "cycle 1; 50x10: cassette 9 retract_bin 1"
   })
 }
