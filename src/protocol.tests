@@ -4,15 +4,15 @@ import ./money { Amount, NoteCount, NotesBySlot, Slot }
 import ./requests { Request }
 import ./state { State }
 
-// Runs one frame, and returns the reply's.
-fn exchange(edit state: State, request: [u8]) -> List<u8> {
+// Runs one frame, and returns the reply's, which is empty if a power loss struck.
+pub fn exchange(edit state: State, request: [u8], now: Moment = Moment.epoch()) -> List<u8> {
   header = parse_header(request[..header_size]) else panic("a bad header")
-  reply = match parse_request(header, request[header_size..]) {
-    :command(command) => state.run(command, Moment.epoch()) else return []
+  reply: Reply? = match parse_request(header, request[header_size..]) {
+    :command(command) => state.run(command, now) catch refusal { :refused(refusal) }
     :query(query) => state.answer(query)
   }
 
-  encode_reply(reply)
+  encode_reply(reply else return [])
 }
 
 test "the example in PROTOCOL.md" {

@@ -15,19 +15,13 @@ import ./steps {
 // The State beside the model. Each request and reply goes through the protocol's bytes.
 type Pair { state: State = State(), model: Model = Model(), now: Moment = Moment.epoch() }
 
-fn Pair.exchange(edit self, request: Request) -> Text {
-  frame = client.frame_for(request)
-  header = protocol.parse_header(frame[..protocol.header_size]) else panic("a bad header")
-  reply: Reply? = match protocol.parse_request(header, frame[protocol.header_size..]) {
-    :query(query) => @state.answer(query)
-    :command(command) => @state.run(command, @now) catch refusal { :refused(refusal) }
-  }
-
-  client.describe(protocol.encode_reply(reply else return ""))
+fn Pair.expect_same_reply(edit self, request: Request) {
+  reply = protocol.exchange(edit @state, client.frame_for(request), @now)
+  expect client.describe(reply) == @model.respond(request)
 }
 
 fn Pair.run(edit self, command: Command) {
-  expect @exchange(:command(command)) == @model.respond(:command(command))
+  @expect_same_reply(:command(command))
   @compare()
 }
 
@@ -40,9 +34,7 @@ fn Pair.wait(edit self) {
 fn Pair.compare(edit self) {
   @state.expire(@now)
   @state.retract_if_overdue(@now)
-  for query in @model.all_queries() {
-    expect @exchange(:query(query)) == @model.respond(:query(query))
-  }
+  for query in @model.all_queries() { @expect_same_reply(:query(query)) }
 
   // A full memory doesn't stop these from growing, so they have to be bounded.
   expect @state.unfiled_orders.size + @state.machine.reservations.size <= 255
@@ -125,11 +117,7 @@ test "those counts often start again, and a reservation with no mix sometimes fi
 test "the model and the machine both refuse a 256th reservation" {
   var pair = Pair {}
   pair.run(:load([Notes { denomination: 1, count: 65 }; 4]))
-  for id in 1..=256 {
-    request: Request = :command(:reserve(u64(id), 1, none))
-    expect pair.exchange(request) == pair.model.respond(request)
-  }
-
+  for id in 1..=256 { pair.expect_same_reply(:command(:reserve(u64(id), 1, none))) }
   pair.compare()
 }
 

@@ -16,12 +16,23 @@ fn expect_same_reply(edit model: Model, request: Request) {
   close("host")  // A power loss may have closed the server's end.
 }
 
-// The server crashes after each step whose position is in `crashes`, and the model doesn't notice.
-fn expect_agreement(steps: [Step], crashes: [u8]) {
+fn begins_cycle_or_order(model: Model, command: Command) -> Bool {
+  command is :load(_) or (command is :count(id, _) | :reserve(id, _, _) and not model.knows(id))
+}
+
+// The server crashes after each step whose position is in `crashes`. If its memory is full, it only
+// gets room for a load or a new order. The model notices neither.
+fn expect_agreement(steps: [Step], crashes: [u8] = [], is_memory_full: Bool = false) {
   with_server(() => {
     var model = Model()
     for at, step in steps {
-      if command_for(step) is some(command) { expect_same_reply(edit model, :command(command)) }
+      if command_for(step) is some(command) {
+        gets_room = begins_cycle_or_order(model, command)
+        runtime.simulate_memory_shortage(is_memory_full and not gets_room)
+        expect_same_reply(edit model, :command(command))
+      }
+
+      runtime.simulate_memory_shortage(is_memory_full)
       if step is :tick {
         move_clock(tick)
         model.wait(tick)
@@ -53,26 +64,6 @@ test "purges agree with the model, through crashes" (seed: u64, crashes: [u8; 3]
   expect_agreement(purged_phone_orders(seed), crashes)
 }
 
-fn begins_cycle_or_order(model: Model, command: Command) -> Bool {
-  command is :load(_) or (command is :count(id, _) | :reserve(id, _, _) and not model.knows(id))
-}
-
 test "a full memory changes no answer, except to a load or a new order" (seed: u64) {
-  with_server(() => {
-    var model = Model()
-    for step in purged_phone_orders(seed) {
-      if command_for(step) is some(command) {
-        runtime.simulate_memory_shortage(not begins_cycle_or_order(model, command))
-        expect_same_reply(edit model, :command(command))
-      }
-
-      runtime.simulate_memory_shortage(true)
-      if step is :tick {
-        move_clock(tick)
-        model.wait(tick)
-      }
-    }
-
-    for query in model.all_queries() { expect_same_reply(edit model, :query(query)) }
-  })
+  expect_agreement(purged_phone_orders(seed), is_memory_full: true)
 }
