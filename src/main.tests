@@ -2,7 +2,8 @@
 // and scenes/ has a file for each other subject.
 import tasks
 import server/scenarios
-import ./client { count, counters, load, order, present, retract, send, sensors, take_bundle }
+import /test/wire { count, counters, load, order, present, retract, sensors, take_bundle }
+import ./client { send }
 
 with scenarios
 

@@ -1,3 +1,4 @@
+import /test/wire
 import ./client { from_hex }
 import ./faults { Injection }
 import ./money { Amount, NoteCount, NotesBySlot, Slot }
@@ -17,7 +18,7 @@ pub fn exchange(edit state: State, request: [u8], now: Moment = Moment.epoch()) 
 
 test "the example in PROTOCOL.md" {
   var state = State()
-  _ = exchange(edit state, client.load([(50, 100), (20, 100)]))
+  _ = exchange(edit state, wire.load([(50, 100), (20, 100)]))
   expect exchange(edit state, from_hex("BD 02 000C 0000000000000007 00000078"))
     == from_hex("BD A2 0029 0000000000000007 00000078 01 00000001")
       + from_hex("00000032 0002 00000014 0001 00000000 0000 00000000 0000")
@@ -25,7 +26,7 @@ test "the example in PROTOCOL.md" {
 
 test "the bytes of a PURGE, and of its repeat" {
   var state = State()
-  _ = exchange(edit state, client.load([(50, 100), (20, 100)]))
+  _ = exchange(edit state, wire.load([(50, 100), (20, 100)]))
   for _ in 0..2 {
     expect exchange(edit state, from_hex("BD 07 0003  01 0031"))
       == from_hex("BD A1 0054 00000001")
@@ -38,7 +39,7 @@ test "the bytes of a PURGE, and of its repeat" {
 
 test "the bytes of a RESERVE and a GET_RESERVATIONS" {
   var state = State()
-  _ = exchange(edit state, client.load([(50, 3), (20, 5)]))
+  _ = exchange(edit state, wire.load([(50, 3), (20, 5)]))
   expect exchange(edit state, from_hex("BD 06 0010 0000000000000001 00000064 00000000"))
     == from_hex("BD A2 0029 0000000000000001 00000064 0C 00000001")
       + from_hex("00000032 0002 00000014 0000 00000000 0000 00000000 0000")
@@ -48,17 +49,17 @@ test "the bytes of a RESERVE and a GET_RESERVATIONS" {
 
 test "the bytes of RESERVATIONS, with large numbers" {
   var state = State()
-  _ = exchange(edit state, client.load([(0, 0), (5, 0x0102), (20, 0), (0xF1E2_D3C4, 0xFEDC)]))
-  _ = exchange(edit state, client.reserve(0xF0E1_D2C3_B4A5_9687, 0xF1E2_D3C4))
-  _ = exchange(edit state, client.reserve(0, 5))
-  expect exchange(edit state, client.reservations())
+  _ = exchange(edit state, wire.load([(0, 0), (5, 0x0102), (20, 0), (0xF1E2_D3C4, 0xFEDC)]))
+  _ = exchange(edit state, wire.reserve(0xF0E1_D2C3_B4A5_9687, 0xF1E2_D3C4))
+  _ = exchange(edit state, wire.reserve(0, 5))
+  expect exchange(edit state, wire.reservations())
     == from_hex("BD A3 0019  0000 0101 0000 FEDB  02 F0E1D2C3B4A59687 0000000000000000")
 }
 
 test "an unpayable RESERVE lists the denominations with no notes, as an unpayable COUNT does" {
   var state = State()
-  _ = exchange(edit state, client.load([(50, 3), (20, 5)]))
-  expect exchange(edit state, each(client.count(1, 30), client.reserve(1, 30)))
+  _ = exchange(edit state, wire.load([(50, 3), (20, 5)]))
+  expect exchange(edit state, each(wire.count(1, 30), wire.reserve(1, 30)))
     == from_hex("BD A2 0029 0000000000000001 0000001E 07 00000001")
       + from_hex("00000032 0000 00000014 0000 00000000 0000 00000000 0000")
 }
@@ -94,15 +95,15 @@ test "each request is read as it was sent, over the whole range of its fields" (
 // The client's words leave out empty slots, and the generated runs only use small numbers.
 test "the bytes of COUNTERS and SENSORS, with large numbers and an empty cassette" {
   var state = State()
-  _ = exchange(edit state, client.load([(0, 0), (0xF1E2_D3C4, 0xFEDC), (20, 0), (5, 49)]))
-  _ = exchange(edit state, client.count(0xF0E1_D2C3_B4A5_9687, 0xF1E2_D3C4 + 10))
-  expect exchange(edit state, client.counters())
+  _ = exchange(edit state, wire.load([(0, 0), (0xF1E2_D3C4, 0xFEDC), (20, 0), (5, 49)]))
+  _ = exchange(edit state, wire.count(0xF0E1_D2C3_B4A5_9687, 0xF1E2_D3C4 + 10))
+  expect exchange(edit state, wire.counters())
     == from_hex("BD A1 0054 00000001")
       + from_hex("00000000 0000  0000 0000 0000 0000 0000 0000 0000")
       + from_hex("F1E2D3C4 FEDC  FEDB 0001 0000 0000 0000 0000 0000")
       + from_hex("00000014 0000  0000 0000 0000 0000 0000 0000 0000")
       + from_hex("00000005 0031  002F 0002 0000 0000 0000 0000 0000")
-  expect exchange(edit state, client.inject("jam"))
+  expect exchange(edit state, wire.inject("jam"))
     == from_hex("BD A0 0012  00 00 01 00  00 02 00 01  01 F0E1D2C3B4A59687  01")
 }
 

@@ -1,6 +1,7 @@
 // Compares the State with the model, on generated runs.
 import random
 import ./cassette { Place }
+import /test/wire
 import ./client
 import ./faults { Fault, Injection }
 import ./model { Model }
@@ -17,7 +18,7 @@ type Pair { state: State = State(), model: Model = Model(), now: Moment = Moment
 
 fn Pair.expect_same_reply(edit self, request: Request) {
   reply = protocol.exchange(edit @state, client.frame_for(request), @now)
-  expect client.describe(reply) == @model.respond(request)
+  expect wire.describe(reply) == @model.respond(request)
 }
 
 fn Pair.run(edit self, command: Command) {

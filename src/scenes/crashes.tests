@@ -1,9 +1,10 @@
 // The server's own failures: crashes, bad disks and shutdowns.
 import server/scenarios { checkpoint, kill, power_loss, send_sigterm, set_disk_fault, start, wait }
-import ../client {
+import /test/wire {
   clear_jam, count, counters, cut_power, inject, load, order, present, purge, reservations, reserve,
-  restore_power, retract, send, sensors, take_bundle,
+  restore_power, retract, sensors, take_bundle,
 }
+import ../client { send }
 import ../main { with_loaded_machine, with_server }
 
 with scenarios

@@ -1,6 +1,7 @@
 // Bad and split frames, and slow or silent connections.
 import server/scenarios { wait, write_bytes }
-import ../client { counters, from_hex, load, send }
+import /test/wire { counters, load }
+import ../client { from_hex, send }
 import ../main { with_server }
 
 with scenarios

@@ -1,10 +1,11 @@
 // What still works once the memory is full.
 import runtime
 import server/scenarios { move_clock, power_loss, start, wait }
-import ../client {
+import /test/wire {
   count, counters, cut_power, inject, load, order, present, purge, reservations, reserve,
-  restore_power, retract, send, sensors, take_bundle,
+  restore_power, retract, sensors, take_bundle,
 }
+import ../client { send }
 import ../main { with_loaded_machine, with_server }
 
 with scenarios

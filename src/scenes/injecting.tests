@@ -1,9 +1,10 @@
 // What each injected fault does, and how the machine recovers.
 import server/scenarios { wait, write_bytes }
-import ../client {
-  clear_jam, count, counters, cut_power, disarm, from_hex, inject, load, order, present,
-  restore_power, retract, send, sensors, take_bundle,
+import /test/wire {
+  clear_jam, count, counters, cut_power, disarm, inject, load, order, present, restore_power,
+  retract, sensors, take_bundle,
 }
+import ../client { from_hex, send }
 import ../main { with_loaded_machine, with_server }
 
 with scenarios

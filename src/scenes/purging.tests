@@ -1,10 +1,11 @@
 // Running a cassette down.
 import tasks
 import server/scenarios { move_clock, power_loss, start, write_bytes }
-import ../client {
-  clear_jam, count, counters, cut_power, from_hex, inject, load, present, purge, reservations,
-  reserve, restore_power, retract, send, sensors, take_bundle,
+import /test/wire {
+  clear_jam, count, counters, cut_power, inject, load, present, purge, reservations, reserve,
+  restore_power, retract, sensors, take_bundle,
 }
+import ../client { from_hex, send }
 import ../main { with_loaded_machine, with_server }
 
 with scenarios

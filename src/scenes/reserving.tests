@@ -1,10 +1,11 @@
 // Holding notes for an order, and who keeps them when there are too few.
 import tasks
 import server/scenarios { power_loss, start, write_bytes }
-import ../client {
+import /test/wire {
   clear_jam, count, counters, cut_power, inject, load, order, present, reservations, reserve,
-  restore_power, retract, send, sensors, take_bundle,
+  restore_power, retract, sensors, take_bundle,
 }
+import ../client { send }
 import ../main { with_loaded_machine, with_server }
 
 with scenarios

@@ -2,10 +2,11 @@
 import server/scenarios {
   kill, move_clock, power_loss, send_sigterm, set_disk_fault, start, wait, write_bytes,
 }
-import ../client {
+import /test/wire {
   count, counters, cut_power, inject, load, order, present, reservations, reserve, restore_power,
-  retract, send, sensors, take_bundle,
+  retract, sensors, take_bundle,
 }
+import ../client { send }
 import ../main { with_loaded_machine, with_server }
 
 with scenarios
@@ -237,7 +238,7 @@ test "a command gets its turn while other callers' reservations keep expiring" {
     }
 
     reply = write_bytes("host", count(1, 50), 2s)
-    expect client.describe(reply.bytes()) == "order 1 for 50 stacked 50x1"
+    expect wire.describe(reply.bytes()) == "order 1 for 50 stacked 50x1"
   })
 }
 
