@@ -3,13 +3,13 @@
 // The note handler of a cash machine, for testing against. PROTOCOL.md lists its requests.
 import cli
 import net
-import runtime
 import system
 import tasks
 import server/config
 import server/listener
 import server/saved_state
 import ./machine { Machine }
+import ./memory
 import ./state { State, database }
 import ./talk
 
@@ -46,17 +46,6 @@ fn run_listener(address: net.Address) {
   if not has_listened { tasks.quit(1) }
 }
 
-// The runtime stops every change once lasting memory is over about 84% of the limit, and callers
-// leave about 2% behind. It can't be much lower, since a history that was saved in three quarters
-// of the limit can take 81% to open.
-const max_percent_at_start = 82
-
-fn has_memory_to_serve() -> Bool {
-  limit = runtime.read(:memory_limit) else return true
-  used = runtime.read(:memory_long_lived) else return true
-  used <= limit / 100 * max_percent_at_start
-}
-
 // The exit code is 2 for a bad option or too little memory, 3 if the data is in use, 4 if it's
 // damaged, and 1 for any other failure.
 fn main() {
@@ -64,7 +53,7 @@ fn main() {
   options = cli.read<Options>("dispenser")
   data: Path = options.data?.path() else "data"
   with saved_state.Store = database.open_in(data, saved_state.Options {}) {
-    if not has_memory_to_serve() {
+    if not memory.has_room_to_serve() {
       database.close()
       fail config.invalid("STET_MEMORY", "the server needs more memory for this data folder")
     }

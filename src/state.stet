@@ -46,11 +46,7 @@ pub fn State.new() -> State { State {} }
 
 // Returns none if a power loss struck the command, which is then never answered.
 pub fn State.run(edit self, command: Command, now: Moment) -> Reply? {
-  proved require not @machine.is_overdue(now)
-  proved require every _, held in @machine.reservations {
-    held.expires_at is not some(deadline) or now < deadline
-  }
-
+  proved require @has_nothing_due(now)
   claim promises.are_all_kept(old self, self)
   claim if succeeds { promises.deadlines_are_kept(old @machine, @machine, now) }
   claim if duties.refusal_for(command, old self) is some(reason) {
@@ -241,6 +237,13 @@ fn State.is_repeat(self, id: OrderId, amount: Amount) -> Bool {
 }
 
 fn State.is_latest(self, id: OrderId) -> Bool { @machine.latest?.id == some(id) }
+
+// No bundle is waiting for its timeout to be carried out, and no reservation for its expiry.
+pub spec fn State.has_nothing_due(self, now: Moment) -> Bool {
+  not @machine.is_overdue(now) and every _, each in @machine.reservations {
+    each.expires_at is not some(deadline) or now < deadline
+  }
+}
 
 // What `order` returns, for claims.
 pub spec fn State.recorded(self, id: OrderId) -> Order? {

@@ -3,10 +3,10 @@
 import error
 import net
 import tasks
-import server/config
 import server/listener
 import server/rules
 import server/saved_state
+import ./memory
 import ./protocol
 import ./refusal { Refusal }
 import ./requests { Command, Reply, Request }
@@ -17,10 +17,7 @@ pub const options: listener.Options = listener.Options {
   request_read_timeout: 30s,
   shutdown_timeout: 4s,
   files_per_connection: 0,
-
-  // Callers have to fit beside a full history, and the process keeps some of their memory after
-  // they've left. The listener shares out half of the limit, so this allows 109 of them at 64M.
-  memory_per_connection: 300 << 10,
+  memory_per_connection: memory.bytes_per_connection,
   evict_when_full: :never,
   queues_new_callers: false,  // With that on, a long run of short calls takes up to 4 MB for good.
 }
@@ -64,13 +61,15 @@ fn run(request: Request) -> Reply? {
   }
 }
 
+// ## Commands
+
 type Turn = ran(Reply?) | retracted_first
 
 // The deadline is tested inside the change, since the PRESENT that set it may not be on disk yet. A
 // retraction is a change of its own, so that a refusal of the command can't undo it.
 fn run_command(command: Command) -> Reply? {
   loop {
-    has_room = config.has_memory_for_growth()
+    has_room = memory.has_room_for_history()
     turn = database.change(
       rules.no_caller(),
       (state, tx) => take_turn(edit state, edit tx, command, has_room),
@@ -88,28 +87,46 @@ fn take_turn(edit state: State, edit tx: saved_state.Tx, command: Command, has_r
     return :retracted_first
   }
 
-  // A reservation has to be able to end even if other orders have filled the memory since. So it's
-  // as it begins that there has to be room.
-  if command is :reserve(id, _, _) and not has_room and state.order(id) is none {
-    fail Refusal.not_saved
-  }
-
   // The store keeps a little of the disk for changes like these.
-  if state.machine.has_lapsed_holds(now)
-      or (command is :count(id, _) | :retract(id) and state.machine.reservations.has(id)) {
-    tx.allow_when_full()
-  }
+  if ends_a_hold(state, command, now) { tx.allow_when_full() }
 
   // Reservations expire in the command's own change. More of them can fall due during each wait for
-  // the disk, so a command that waited for them might never run. A refusal is a reply and not a
-  // failure, so it doesn't undo that.
+  // the disk, so a command that waited for them might never run.
   state.expire(now)
-  rows = state.row_count()
-  reply = state.run(command, now) catch refusal { :refused(refusal) }
+  :ran(
+    if has_room {
+      obey(edit state, command, now)
+    } else {
+      obey_without_room(edit state, command, now)
+    }
+  )
+}
 
-  // The history stops short of the store's own limit, to leave more for the callers.
-  if state.row_count() > rows and not has_room { fail Refusal.not_saved }
-  :ran(reply)
+fn ends_a_hold(state: State, command: Command, now: Moment) -> Bool {
+  state.machine.has_lapsed_holds(now)
+    or (command is :count(id, _) | :retract(id) and state.machine.reservations.has(id))
+}
+
+// The machine's refusal becomes a reply, since a failure would undo the expiries before it.
+fn obey(edit state: State, command: Command, now: Moment) -> Reply? {
+  proved require state.has_nothing_due(now)
+
+  state.run(command, now) catch refusal { :refused(refusal) }
+}
+
+// Fails, which undoes the whole change, if the command makes the history grow now or later.
+fn obey_without_room(edit state: State, command: Command, now: Moment) -> Reply? {
+  proved require state.has_nothing_due(now)
+
+  // A new reservation only needs its row after it has ended, when it's too late to refuse it. So
+  // counting rows can miss it.
+  if command is :reserve(id, _, _) and state.order(id) is none { fail Refusal.not_saved }
+
+  // A LOAD or a new COUNT is tried first, so that the machine's own refusals come before this one.
+  rows = state.row_count()
+  reply = obey(edit state, command, now)
+  if state.row_count() > rows { fail Refusal.not_saved }
+  reply
 }
 
 // ## Timeouts

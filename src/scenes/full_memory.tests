@@ -1,4 +1,6 @@
-// What still works once the memory is full.
+// What still works once the memory is full. A simulated shortage is 79% of the limit, which is past
+// both the history's share and the store's (see memory.stet). slow/full_memory.stet fills a real
+// one.
 import runtime
 import server/scenarios { move_clock, power_loss, start, wait }
 import /test/wire {
@@ -9,9 +11,6 @@ import ../client { send }
 import ../main { with_loaded_machine, with_server }
 
 with scenarios
-
-// A simulated shortage is 79% of the limit, as when callers have come and gone since the history
-// took its three quarters. slow/full_memory.stet fills a real memory.
 
 test "with a full memory, reserved orders are still counted, canceled and expired" {
   with_server(() => {
