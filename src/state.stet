@@ -18,9 +18,10 @@ pub type State {
   pub readonly machine: Machine = Machine(),
   closed_cycles: store.Table<u32, ClosedCycle> = store.Table(),
 
-  // These two have all the orders that the machine doesn't keep. With a full memory, the store
-  // refuses any change that adds a row to a table, and an accepted order still has to be able to
-  // end. So it waits among the unfiled ones until the next new order, which may be refused.
+  // An order is *retired* once it has ended and the machine no longer keeps it. It's *unfiled* at
+  // first, and the next new order files it as a *past* order. That's because a full memory refuses
+  // any change that adds a row to a table. A new order may be refused, but an accepted one has to
+  // be able to end.
   past_orders: store.Table<OrderId, Order> = store.Table(),
   unfiled_orders: Map<OrderId, Order> = Map(),
 }
@@ -35,6 +36,7 @@ pub State is saved_state.Stored {
     cycles_are_fixed = after.closed_cycles.all_old_rows(before.closed_cycles, _ => false)
     tx.guard_rule("a closed cycle's counters never change", cycles_are_fixed)
 
+    // This only sees the table. The promises say the same of every order, filed or not.
     orders_are_fixed = after.past_orders.all_old_rows(before.past_orders, _ => false)
     tx.guard_rule("a past order is never changed or forgotten", orders_are_fixed)
 
@@ -43,6 +45,8 @@ pub State is saved_state.Stored {
 }
 
 pub fn State.new() -> State { State {} }
+
+// ## Changes
 
 // Returns none if a power loss struck the command, which is then never answered.
 pub fn State.run(edit self, command: Command, now: Moment) -> Reply? {
@@ -138,7 +142,7 @@ pub fn State.expire(edit self, now: Moment) {
   claim @has_same_rows(old self)
 
   expired = @machine.expire(now)
-  @record_ended(expired, :expired)
+  @retire_reservations(expired, :expired)
 }
 
 fn State.load(edit self, notes: NotesBySlot) {
@@ -148,7 +152,7 @@ fn State.load(edit self, notes: NotesBySlot) {
   closed = ClosedCycle { cassettes: @machine.cassettes }
   broken = @machine.load(notes)
   @closed_cycles.insert(cycle, closed)
-  @record_ended(broken, :broken)
+  @retire_reservations(broken, :broken)
 }
 
 fn State.count(edit self, id: OrderId, amount: Amount) {
@@ -172,8 +176,8 @@ fn State.count(edit self, id: OrderId, amount: Amount) {
   if not is_new and not @machine.reservations.has(id) { return }
   previous = @machine.latest
   broken = @machine.count(id, amount)
-  if previous is some(ended) { @unfiled_orders[ended.id] = ended }
-  @record_ended(broken, :broken)
+  if previous is some(ended) { @retire(ended) }
+  @retire_reservations(broken, :broken)
   if is_new { @file_orders() }
 
   // Apart from this order, only reserved ones can have changed.
@@ -194,8 +198,7 @@ fn State.reserve(edit self, id: OrderId, amount: Amount, expires_at: Moment?) {
   }
 
   if @is_repeat(id, amount) { return }
-  if @machine.reserve(id, amount, expires_at) is some(unpayable) { @unfiled_orders[id] = unpayable }
-
+  if @machine.reserve(id, amount, expires_at) is some(unpayable) { @retire(unpayable) }
   @file_orders()
 }
 
@@ -203,30 +206,7 @@ fn State.retract(edit self, id: OrderId) {
   claim promises.are_all_kept(old self, self)
 
   if @is_latest(id) { return @machine.retract() }
-  if @machine.cancel(id) is some(canceled) { @unfiled_orders[id] = canceled }
-}
-
-fn State.record_ended(edit self, ended: Reservations, fate: Fate) {
-  claim identical(@machine, old @machine) and identical(@closed_cycles, old @closed_cycles)
-  claim identical(@past_orders, old @past_orders)
-  claim every id: OrderId {
-    @past_order(id)
-      == if ended.get(id) is some(held) {
-        some(held.as_order(id, fate))
-      } else {
-        (old self).past_order(id)
-      }
-  }
-
-  for id, each in ended { @unfiled_orders[id] = each.as_order(id, fate) }
-}
-
-fn State.file_orders(edit self) {
-  claim identical(@machine, old @machine) and identical(@closed_cycles, old @closed_cycles)
-  claim every id: OrderId { @past_order(id) == (old self).past_order(id) }
-
-  for id, ended in @unfiled_orders { @past_orders.insert(id, ended) }
-  @unfiled_orders = Map()
+  if @machine.cancel(id) is some(canceled) { @retire(canceled) }
 }
 
 // Fails if the id was used for another amount.
@@ -238,43 +218,38 @@ fn State.is_repeat(self, id: OrderId, amount: Amount) -> Bool {
 
 fn State.is_latest(self, id: OrderId) -> Bool { @machine.latest?.id == some(id) }
 
-// No bundle is waiting for its timeout to be carried out, and no reservation for its expiry.
-pub spec fn State.has_nothing_due(self, now: Moment) -> Bool {
-  not @machine.is_overdue(now) and every _, each in @machine.reservations {
-    each.expires_at is not some(deadline) or now < deadline
-  }
-}
+// ## Retired orders
 
-// What `order` returns, for claims.
-pub spec fn State.recorded(self, id: OrderId) -> Order? {
-  if @machine.latest is some(latest) and latest.id == id { return latest }
-  if @machine.reservations.get(id) is some(held) {
-    return Order {
-      id,
-      amount: held.amount,
-      fate: :reserved,
-      cycle: held.cycle,
-      bundle: held.bundle,
-    }
+// Every order that leaves the machine comes through here.
+fn State.retire(edit self, ended: Order) { @unfiled_orders[ended.id] = ended }
+
+fn State.retire_reservations(edit self, ended: Reservations, fate: Fate) {
+  claim identical(@machine, old @machine) and identical(@closed_cycles, old @closed_cycles)
+  claim identical(@past_orders, old @past_orders)
+  claim every id: OrderId {
+    @retired_order(id)
+      == if ended.get(id) is some(held) {
+        some(held.as_order(id, fate))
+      } else {
+        (old self).retired_order(id)
+      }
   }
 
-  @past_order(id)
+  for id, each in ended { @retire(each.as_order(id, fate)) }
 }
 
-spec fn State.past_order(self, id: OrderId) -> Order? {
-  @unfiled_orders.get(id) else @past_orders.row(id)
-}
+// Turns the unfiled orders into past ones.
+fn State.file_orders(edit self) {
+  claim identical(@machine, old @machine) and identical(@closed_cycles, old @closed_cycles)
+  claim every id: OrderId { @retired_order(id) == (old self).retired_order(id) }
 
-// What GET_COUNTERS returns, for claims.
-pub spec fn State.counters_of(self, cycle: u32) -> Cassettes? {
-  if cycle == @machine.cycle { @machine.cassettes } else { @closed_cycles.row(cycle)?.cassettes }
+  for id, ended in @unfiled_orders { @past_orders.insert(id, ended) }
+  @unfiled_orders = Map()
 }
 
 pub fn State.row_count(self) -> Int { @past_orders.size() + @closed_cycles.size() }
 
-spec fn State.has_same_rows(self, other: State) -> Bool {
-  identical(@past_orders, other.past_orders) and identical(@closed_cycles, other.closed_cycles)
-}
+// ## Queries
 
 pub fn State.order(self, id: OrderId) -> Order? {
   claim result == @recorded(id)
@@ -307,4 +282,42 @@ fn State.counters(self, cycle: u32) -> Reply {
   if cycle == @machine.cycle { return :counters(cycle, @machine.cassettes) }
   closed = @closed_cycles.get(cycle) else return :refused(Refusal.unknown_cycle)
   :counters(cycle, closed.cassettes)
+}
+
+// ## Terms for the claims
+
+// No bundle is waiting for its timeout to be carried out, and no reservation for its expiry.
+pub spec fn State.has_nothing_due(self, now: Moment) -> Bool {
+  not @machine.is_overdue(now) and every _, each in @machine.reservations {
+    each.expires_at is not some(deadline) or now < deadline
+  }
+}
+
+// What `order` returns, for claims.
+pub spec fn State.recorded(self, id: OrderId) -> Order? {
+  if @machine.latest is some(latest) and latest.id == id { return latest }
+  if @machine.reservations.get(id) is some(held) {
+    return Order {
+      id,
+      amount: held.amount,
+      fate: :reserved,
+      cycle: held.cycle,
+      bundle: held.bundle,
+    }
+  }
+
+  @retired_order(id)
+}
+
+spec fn State.retired_order(self, id: OrderId) -> Order? {
+  @unfiled_orders.get(id) else @past_orders.row(id)
+}
+
+// What GET_COUNTERS returns, for claims.
+pub spec fn State.counters_of(self, cycle: u32) -> Cassettes? {
+  if cycle == @machine.cycle { @machine.cassettes } else { @closed_cycles.row(cycle)?.cassettes }
+}
+
+spec fn State.has_same_rows(self, other: State) -> Bool {
+  identical(@past_orders, other.past_orders) and identical(@closed_cycles, other.closed_cycles)
 }
