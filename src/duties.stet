@@ -12,6 +12,16 @@ import ./requests { Command, Reply }
 import ./reservations { free_for, held_in }
 import ./state { State }
 
+// All the duties of a command that isn't refused, apart from its reply.
+pub spec fn are_all_done(command: Command, now: Moment, before: State, after: State) -> Bool {
+  is_carried_out(command, now, before, after)
+    and purges_only_when_told(command, before.machine, after.machine)
+    and stops_only_when_told(command, before.machine, after.machine)
+    and leaves_holds_alone(command, before.machine, after.machine)
+    and leaves_the_rest_alone(command, before.machine, after.machine)
+    and (may_need_room(command, before) or after.has_same_rows(before))
+}
+
 // The only reasons to refuse a command.
 pub spec fn refusal_for(command: Command, state: State) -> Refusal? {
   machine = state.machine
@@ -33,13 +43,13 @@ pub spec fn refusal_for(command: Command, state: State) -> Refusal? {
 }
 
 // Only a command that begins a cycle or an order may be turned away by a full memory.
-pub spec fn may_need_room(command: Command, state: State) -> Bool {
+spec fn may_need_room(command: Command, state: State) -> Bool {
   command is :load(_)
     or (command is :count(id, _) | :reserve(id, _, _) and state.recorded(id) is none)
 }
 
 // What a command that isn't refused has done. The promises say where that leaves the notes.
-pub spec fn is_carried_out(command: Command, now: Moment, before: State, after: State) -> Bool {
+spec fn is_carried_out(command: Command, now: Moment, before: State, after: State) -> Bool {
   (was, machine) = (before.machine, after.machine)
   match command {
     :load(notes) =>
@@ -97,7 +107,7 @@ spec fn is_run_down(slot: Slot, level: NoteCount, before: Machine, after: Machin
 }
 
 // No other command purges a cassette, and PURGE does nothing else, whatever faults are armed.
-pub spec fn purges_only_when_told(command: Command, before: Machine, after: Machine) -> Bool {
+spec fn purges_only_when_told(command: Command, before: Machine, after: Machine) -> Bool {
   match command {
     :purge(slot, _) => promises.only_purges(slot, before, after)
     else => promises.idle_notes_stay_put(before, after)
@@ -105,7 +115,7 @@ pub spec fn purges_only_when_told(command: Command, before: Machine, after: Mach
 }
 
 // The machine never stops, or loses track of a note, unless a caller has asked it to.
-pub spec fn stops_only_when_told(command: Command, before: Machine, after: Machine) -> Bool {
+spec fn stops_only_when_told(command: Command, before: Machine, after: Machine) -> Bool {
   if command is :cut_power or not before.faults.armed.is_empty() { return true }
   (before.is_jammed or not after.is_jammed)
     and (after.has_power or not before.has_power)
@@ -114,7 +124,7 @@ pub spec fn stops_only_when_told(command: Command, before: Machine, after: Machi
 
 // A stopped machine stays stopped until the command that puts it right, and armed faults stay
 // armed. Apart from the commands that are for that purpose, only a motion changes either.
-pub spec fn leaves_the_rest_alone(command: Command, before: Machine, after: Machine) -> Bool {
+spec fn leaves_the_rest_alone(command: Command, before: Machine, after: Machine) -> Bool {
   is_running = before.has_power and not before.is_jammed
   if is_running and command is :count(_, _) | :present(_, _) | :retract(_) { return true }
   (command is :clear_jam or after.is_jammed == before.is_jammed)

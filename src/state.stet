@@ -53,24 +53,13 @@ pub fn State.run(edit self, command: Command, now: Moment) -> Reply? {
   proved require @has_nothing_due(now)
   claim promises.are_all_kept(old self, self)
   claim if succeeds { promises.deadlines_are_kept(old @machine, @machine, now) }
+  claim if succeeds { duties.are_all_done(command, now, old self, self) }
   claim if duties.refusal_for(command, old self) is some(reason) {
     fails reason and identical(self, old self)
   } else {
     succeeds
   }
 
-  claim if succeeds { duties.is_carried_out(command, now, old self, self) }
-  claim if succeeds {
-    duties.purges_only_when_told(command, old @machine, @machine)
-  }
-
-  claim if succeeds { duties.stops_only_when_told(command, old @machine, @machine) }
-  claim if succeeds { duties.leaves_holds_alone(command, old @machine, @machine) }
-  claim if succeeds {
-    duties.leaves_the_rest_alone(command, old @machine, @machine)
-  }
-
-  claim duties.may_need_room(command, old self) or @has_same_rows(old self)
   claim if succeeds {
     match result {
       some(reply) => duties.is_true_reply(reply, command, self)
@@ -84,6 +73,8 @@ pub fn State.run(edit self, command: Command, now: Moment) -> Reply? {
   if was_struck { none } else { @answer(command.follow_up()) }
 }
 
+// This is `run` without the reply. The prover can't follow both at once, so the claims about the
+// change are proved here, and `run` repeats them for its callers.
 fn State.apply(edit self, command: Command, now: Moment) {
   proved require not @machine.is_overdue(now)
 
@@ -91,20 +82,11 @@ fn State.apply(edit self, command: Command, now: Moment) {
   claim if succeeds { promises.pays_only_stacked_orders(old self, self) }
   claim if succeeds { promises.taken_means_paid(old self, self) }
   claim if succeeds { promises.unpaid_means_nothing_got_out(old self, self) }
+
+  // These are the four that `run` repeats.
   claim if succeeds { promises.are_all_kept(old self, self) }
   claim if succeeds { promises.deadlines_are_kept(old @machine, @machine, now) }
-  claim if succeeds { duties.is_carried_out(command, now, old self, self) }
-  claim if succeeds {
-    duties.purges_only_when_told(command, old @machine, @machine)
-  }
-
-  claim if succeeds { duties.stops_only_when_told(command, old @machine, @machine) }
-  claim if succeeds { duties.leaves_holds_alone(command, old @machine, @machine) }
-  claim if succeeds {
-    duties.leaves_the_rest_alone(command, old @machine, @machine)
-  }
-
-  claim duties.may_need_room(command, old self) or @has_same_rows(old self)
+  claim if succeeds { duties.are_all_done(command, now, old self, self) }
   claim if duties.refusal_for(command, old self) is some(reason) {
     fails reason and identical(self, old self)
   } else {
@@ -318,6 +300,6 @@ pub spec fn State.counters_of(self, cycle: u32) -> Cassettes? {
   if cycle == @machine.cycle { @machine.cassettes } else { @closed_cycles.row(cycle)?.cassettes }
 }
 
-spec fn State.has_same_rows(self, other: State) -> Bool {
+pub spec fn State.has_same_rows(self, other: State) -> Bool {
   identical(@past_orders, other.past_orders) and identical(@closed_cycles, other.closed_cycles)
 }
