@@ -6,7 +6,7 @@ import ./machine { Machine }
 import ./mix { is_payable }
 import ./money { Amount, NoteCount, Slot }
 import ./order { Fate, OrderId }
-import ./promises
+import ./promises { changes_only_holds, idle_notes_stay_put }
 import ./refusal { Refusal }
 import ./requests { Command, Reply }
 import ./reservations { free_for, held_in }
@@ -108,10 +108,8 @@ spec fn is_run_down(slot: Slot, level: NoteCount, before: Machine, after: Machin
 
 // No other command purges a cassette, and PURGE does nothing else, whatever faults are armed.
 spec fn purges_only_when_told(command: Command, before: Machine, after: Machine) -> Bool {
-  match command {
-    :purge(slot, _) => promises.only_purges(slot, before, after)
-    else => promises.idle_notes_stay_put(before, after)
-  }
+  purged: Slot? = if command is :purge(slot, _) { slot } else { none }
+  idle_notes_stay_put(before, after, purged)
 }
 
 // The machine never stops, or loses track of a note, unless a caller has asked it to.
@@ -162,16 +160,6 @@ pub spec fn times_out(now: Moment, before: Machine, after: Machine) -> Bool {
   } else {
     after == before
   }
-}
-
-pub spec fn changes_only_holds(before: Machine, after: Machine) -> Bool {
-  after.cycle == before.cycle
-    and after.cassettes == before.cassettes
-    and after.latest == before.latest
-    and after.collect_by == before.collect_by
-    and after.faults == before.faults
-    and after.is_jammed == before.is_jammed
-    and after.has_power == before.has_power
 }
 
 pub spec fn loses_no_notes(before: Machine, after: Machine) -> Bool {

@@ -51,12 +51,36 @@ pub type Machine {
   claim if @latest is some(order) { not @reservations.has(order.id) }
   // Whatever it's asked to do, notes only go where an order's fate says, and never come back.
   claim every method { promises.notes_go_where_the_fate_says(old self, self) }
-  claim every method except [count, purge] { promises.idle_notes_stay_put(old self, self) }
   claim every method except [load] { only_move_onward(old @cassettes, @cassettes) }
+  // `purge` claims this with its slot. For `count`, State does, since it rules out a repeat.
+  claim every method except [count, purge] {
+    promises.idle_notes_stay_put(old self, self, purged: none)
+  }
 
 pub Machine is store.Row
 
 pub fn Machine.new() -> Machine { Machine {} }
+
+// The pattern has no `..`, so a new field can't be left out.
+pub spec fn Machine.differs_only_in_notes_and_holds(self, other: Machine) -> Bool {
+  Machine {
+    cycle,
+    latest,
+    collect_by,
+    faults,
+    is_jammed,
+    has_power,
+    cassettes: _,
+    reservations: _,
+  } = other
+
+  @cycle == cycle
+    and @latest == latest
+    and @collect_by == collect_by
+    and @faults == faults
+    and @is_jammed == is_jammed
+    and @has_power == has_power
+}
 
 pub fn Machine.open_order(self) -> Order? {
   if @latest is some(order) and order.fate.is_open { order } else { none }
@@ -92,7 +116,7 @@ pub fn Machine.load(edit self, notes: NotesBySlot) -> Reservations {
 // above the level, since their orders were promised them.
 pub fn Machine.purge(edit self, slot: Slot, level: NoteCount) {
   claim never panics
-  claim promises.only_purges(slot, old self, self)
+  claim promises.idle_notes_stay_put(old self, self, purged: slot)
   claim @cassettes[slot].count_in(:cassette) >= level or @cassettes == old @cassettes
 
   @check_idle()

@@ -1,7 +1,6 @@
 // What every saved change is proved to do, whichever request made it. None of this is run.
 import ./cassette { Place, all_moved, is_clear, notes_in, only_move_onward, value_in }
 import ./counting { can_pay, picked_best_mix, prefers_free_notes }
-import ./duties
 import ./machine { Machine }
 import ./mix { Mix, is_best, is_payable }
 import ./money { Amount, Slot }
@@ -21,8 +20,7 @@ pub spec fn are_all_kept(before: State, after: State) -> Bool {
     and pays_only_stacked_orders(before, after)
     and taken_means_paid(before, after)
     and notes_go_where_the_fate_says(before.machine, after.machine)
-    and (idle_notes_stay_put(before.machine, after.machine)
-      or any slot in 0..4 { only_purges(slot, before.machine, after.machine) })
+    and (any purged: Slot? { idle_notes_stay_put(before.machine, after.machine, purged) })
     and unpaid_means_nothing_got_out(before, after)
     and deadline_stays_fixed(before.machine, after.machine)
     and refuses_only_the_unpayable(before, after)
@@ -36,31 +34,33 @@ pub spec fn are_all_kept(before: State, after: State) -> Bool {
     and closed_cycles_never_change(before, after)
 }
 
-// An order is never forgotten. Once it's past being reserved, only its fate changes, and that never
-// goes back or leaves a final one. One that ends uncounted keeps its bundle and its cycle, though a
-// count may give it a new mix before breaking it.
+// An order is never forgotten, and only takes the steps below.
 pub spec fn fates_only_advance(before: State, after: State) -> Bool {
+  is_count = just_counted(before, after) is not none
   every id: OrderId {
     if before.recorded(id) is some(was) {
-      after.recorded(id) is some(now)
-        and if was.fate is :reserved
-            and now.fate is :reserved | :stacked | :ran_out | :jammed | :power_lost {
-              now.id == was.id and now.amount == was.amount
-            } else if was.fate is :reserved
-                and now.fate is :broken
-                and just_counted(before, after) is not none {
-                  now == Order { ..was, fate: :broken, bundle: now.bundle }
-                    and makes(now.bundle, now.amount)
-                } else {
-                  now == Order { ..was, fate: now.fate }
-                    and (now.fate == was.fate
-                      or (was.fate is :reserved and now.fate is :canceled | :broken)
-                      or (was.fate is :stacked
-                        and now.fate is :presented | :canceled | :jammed | :power_lost | :uncertain)
-                      or (was.fate is :presented
-                        and now.fate is :taken | :retracted | :uncollected | :uncertain))
-                }
+      after.recorded(id) is some(now) and may_follow(was, now, is_count)
     }
+  }
+}
+
+// The life of an order, apart from the one step in `only_expires`. Its fate never goes back, or
+// leaves a final one. This doesn't use Fate's `can_become`, which the code does.
+spec fn may_follow(was: Order, now: Order, is_count: Bool) -> Bool {
+  keeps_the_rest = now == Order { ..was, fate: now.fate }
+  match (was.fate, now.fate) {
+    // As it gets a new mix or is counted, its bundle and its cycle may change.
+    (:reserved, :reserved | :stacked | :ran_out | :jammed | :power_lost) =>
+      now.id == was.id and now.amount == was.amount
+
+    // A count may give it a new mix before breaking it.
+    (:reserved, :broken) if is_count =>
+      now == Order { ..was, fate: :broken, bundle: now.bundle } and makes(now.bundle, now.amount)
+
+    (:reserved, :canceled | :broken) => keeps_the_rest
+    (:stacked, :presented | :canceled | :jammed | :power_lost | :uncertain) => keeps_the_rest
+    (:presented, :taken | :retracted | :uncollected | :uncertain) => keeps_the_rest
+    else => now == was
   }
 }
 
@@ -110,9 +110,11 @@ pub spec fn notes_go_where_the_fate_says(before: Machine, after: Machine) -> Boo
   }
 }
 
-// Apart from a purge, notes move only as an order is counted or is open, with one exception. What a
-// stop left in the stacker goes to the reject bin, so it can't come out with a later bundle.
-pub spec fn idle_notes_stay_put(before: Machine, after: Machine) -> Bool {
+// Notes move only as an order is counted or is open, with two exceptions. One is a purge, whose
+// slot is `purged`. The other is what a stop left in the stacker, which goes to the reject bin so
+// that it can't come out with a later bundle.
+pub spec fn idle_notes_stay_put(before: Machine, after: Machine, purged: Slot?) -> Bool {
+  if purged is some(slot) { return only_purges(slot, before, after) }
   (was, now) = (before.cassettes, after.cassettes)
   if before.open_order() is none and after.latest == before.latest and after.cycle == before.cycle {
     now == was or all_moved(was, now, :stacker, :reject_bin)
@@ -123,7 +125,7 @@ pub spec fn idle_notes_stay_put(before: Machine, after: Machine) -> Bool {
 
 // The reject bin gains just what this slot's cassette loses, and nothing else in the machine
 // changes.
-pub spec fn only_purges(slot: Slot, before: Machine, after: Machine) -> Bool {
+spec fn only_purges(slot: Slot, before: Machine, after: Machine) -> Bool {
   (was, now) = (before.cassettes[slot], after.cassettes[slot])
   moved = was.count_in(:cassette) - now.count_in(:cassette)
   moved >= 0
@@ -134,13 +136,8 @@ pub spec fn only_purges(slot: Slot, before: Machine, after: Machine) -> Bool {
     and (every other in 0..4 {
       other == slot or after.cassettes[other] == before.cassettes[other]
     })
-    and after.cycle == before.cycle
-    and after.latest == before.latest
-    and after.collect_by == before.collect_by
-    and after.faults == before.faults
-    and after.is_jammed == before.is_jammed
-    and after.has_power == before.has_power
     and identical(after.reservations, before.reservations)
+    and after.differs_only_in_notes_and_holds(before)
 }
 
 // A bank gives the money back when an order ends unpaid, so the customer mustn't have it too. As an
@@ -291,7 +288,7 @@ pub spec fn lifetimes_stay_fixed(before: Machine, after: Machine) -> Bool {
 
 // Some reserved orders may have become expired, and nothing else has changed.
 pub spec fn only_expires(before: State, after: State) -> Bool {
-  duties.changes_only_holds(before.machine, after.machine)
+  changes_only_holds(before.machine, after.machine)
     and (every cycle: u32 { after.counters_of(cycle) == before.counters_of(cycle) })
     and every id: OrderId {
       if before.machine.reservations.has(id) and not after.machine.reservations.has(id) {
@@ -301,6 +298,10 @@ pub spec fn only_expires(before: State, after: State) -> Bool {
           and after.machine.reservations.get(id) == before.machine.reservations.get(id)
       }
     }
+}
+
+pub spec fn changes_only_holds(before: Machine, after: Machine) -> Bool {
+  after.cassettes == before.cassettes and after.differs_only_in_notes_and_holds(before)
 }
 
 // Within a cycle, notes only move onward. The next one begins with every note in its cassette, and

@@ -147,6 +147,10 @@ fn State.count(edit self, id: OrderId, amount: Amount) {
   claim if succeeds { promises.breaks_only_the_unpayable(old self, self) }
   claim if succeeds { promises.new_orders_are_as_counted(old self, self) }
   claim if succeeds { promises.spares_scarce_notes(old self, self) }
+  claim if succeeds {
+    promises.idle_notes_stay_put(old @machine, @machine, purged: none)
+  }
+
   claim if succeeds { promises.are_all_kept(old self, self) }
   claim if duties.refusal_for(:count(id, amount), old self) is some(reason) {
     fails reason and identical(self, old self)
