@@ -57,19 +57,23 @@ spec fn is_carried_out(command: Command, now: Moment, before: State, after: Stat
     :purge(slot, level) => is_run_down(slot, level, was, machine)
     :count(id, amount) if before.recorded(id) is none =>
       machine.latest is some(order) and order.id == id and order.amount == amount
-    :count(id, _) if was.reservations.get(id) is some(held) => machine.latest is some(order)
+    :count(id, _) if was.reservations.get(id) is some(reservation) => machine.latest is some(order)
       and order.id == id
-      and order.amount == held.amount
+      and order.amount == reservation.amount
       and (not was.faults.armed.is_empty()
-        or (order.fate is :stacked and order.bundle == held.bundle))
+        or (order.fate is :stacked and order.bundle == reservation.bundle))
     :reserve(id, amount, lifetime) if before.recorded(id) is none => changes_only_holds(
       was, machine,
     )
       and after.recorded(id) is some(order)
       and order.id == id
       and order.amount == amount
-      and if machine.reservations.get(id) is some(held) {
-        if lifetime is some(wait) { held.expires_at == now + wait } else { held.expires_at is none }
+      and if machine.reservations.get(id) is some(reservation) {
+        if lifetime is some(wait) {
+          reservation.expires_at == now + wait
+        } else {
+          reservation.expires_at is none
+        }
       } else {
         order.fate is :unpayable
       }
@@ -143,8 +147,8 @@ pub spec fn leaves_holds_alone(command: Command, before: Machine, after: Machine
 
 // A reservation expires just if the time has reached its deadline.
 pub spec fn expires_on_time(now: Moment, before: Machine, after: Machine) -> Bool {
-  every id, held in before.reservations {
-    after.reservations.has(id) == (held.expires_at is not some(deadline) or now < deadline)
+  every id, reservation in before.reservations {
+    after.reservations.has(id) == (reservation.expires_at is not some(deadline) or now < deadline)
   }
 }
 

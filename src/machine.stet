@@ -144,7 +144,7 @@ fn Machine.choose_mix(self, amount: Amount) -> Mix? {
 
 // A reserved order gets the mix that it holds, even if another is now cheaper.
 fn Machine.first_plan(self, id: OrderId, amount: Amount) -> Mix? {
-  proved require if @reservations.get(id) is some(held) { held.amount == amount }
+  proved require if @reservations.get(id) is some(reservation) { reservation.amount == amount }
   claim never panics
   claim if succeeds and result is some(plan) {
     free = free_for(id, @cassettes, @reservations)
@@ -157,19 +157,23 @@ fn Machine.first_plan(self, id: OrderId, amount: Amount) -> Mix? {
     (result is none) == (not @reservations.has(id) and not can_pay(@cassettes, amount))
   }
 
-  if @reservations.get(id) is some(held) { held.mix() } else { @choose_mix(amount) }
+  if @reservations.get(id) is some(reservation) { reservation.mix() } else { @choose_mix(amount) }
 }
 
 // Counts a new or reserved order, which becomes the latest. Returns the reservations that its
 // faults broke.
 pub fn Machine.count(edit self, id: OrderId, amount: Amount) -> Reservations {
-  proved require if @reservations.get(id) is some(held) { held.amount == amount }
+  proved require if @reservations.get(id) is some(reservation) { reservation.amount == amount }
   claim never panics
-  claim if (old @faults).armed.is_empty() { duties.loses_no_notes(old self, self) }
+
+  // **Refusals.** One changes nothing, and an open order is never replaced.
+  claim if fails { identical(self, old self) } else { (old self).open_order() is none }
+
+  // **The notes.** None comes within the customer's reach.
   claim value_in(@cassettes, :customer) == value_in(old @cassettes, :customer)
   claim keeps_notes_inside(old @cassettes, @cassettes)
-  claim if fails { identical(self, old self) } else { (old self).open_order() is none }
-  claim if succeeds { cannot_be_paid(result, @free_notes()) }
+
+  // **The order.** Its bundle is what's in the stacker.
   claim if succeeds {
     @cycle == old @cycle
       and @latest is some(order)
@@ -178,17 +182,8 @@ pub fn Machine.count(edit self, id: OrderId, amount: Amount) -> Reservations {
       and order.fate is :stacked | :unpayable | :ran_out | :jammed | :power_lost
   }
 
-  claim if succeeds { not result.has(id) and not @reservations.has(id) }
-  claim if succeeds {
-    every other: OrderId {
-      other == id or is_in_just_one(other, old @reservations, @reservations, result)
-    }
-  }
-
-  claim if succeeds {
-    every _, each in result { each.cycle == @cycle and makes(each.bundle, each.amount) }
-  }
-
+  // It's unpayable just if the cassettes can't make it, and it takes a fault to fail in another
+  // way.
   claim if succeeds and @latest is some(order) {
     if (old @reservations).has(id) or can_pay(old @cassettes, amount) {
       order.fate is not :unpayable
@@ -198,7 +193,23 @@ pub fn Machine.count(edit self, id: OrderId, amount: Amount) -> Reservations {
     }
   }
 
-  // Without a fault, the other reservations stand, and the order gets its own mix or else the best.
+  // **The reservations.** Its own is used up, and each other one either stands or is broken.
+  claim if succeeds { not result.has(id) and not @reservations.has(id) }
+  claim if succeeds {
+    every other: OrderId {
+      other == id or is_in_just_one(other, old @reservations, @reservations, result)
+    }
+  }
+
+  // A broken one can't be paid from the free notes, and still shows a mix for its amount.
+  claim if succeeds { cannot_be_paid(result, @free_notes()) }
+  claim if succeeds {
+    every _, each in result { each.cycle == @cycle and makes(each.bundle, each.amount) }
+  }
+
+  // **With no fault armed,** no note becomes uncertain, the other reservations stay as they are,
+  // and the order gets its own mix or else the best.
+  claim if (old @faults).armed.is_empty() { duties.loses_no_notes(old self, self) }
   claim if succeeds and (old @faults).armed.is_empty() {
     every other: OrderId {
       other == id or @reservations.get(other) == (old @reservations).get(other)
@@ -207,8 +218,8 @@ pub fn Machine.count(edit self, id: OrderId, amount: Amount) -> Reservations {
 
   claim if succeeds
       and (old @faults).armed.is_empty()
-      and (old @reservations).get(id) is some(held) {
-    @latest is some(order) and order.fate is :stacked and order.bundle == held.bundle
+      and (old @reservations).get(id) is some(reservation) {
+    @latest is some(order) and order.fate is :stacked and order.bundle == reservation.bundle
   }
 
   claim if succeeds
@@ -223,9 +234,9 @@ pub fn Machine.count(edit self, id: OrderId, amount: Amount) -> Reservations {
     )
   }
 
-  // With one, it still gets no held note, and only runs out if the free ones can't make it.
+  // **Whatever faults strike,** it gets no note that's still held, though it may get one that a
+  // reservation gave up. It only runs out if the notes that are left free can't make it.
   claim if succeeds { promises.respects_holds(id, amount, old self, self) }
-
   claim if succeeds and @latest?.fate is some(:ran_out) {
     not is_payable(free_for(id, @cassettes, @reservations), amount, 50)
   }
@@ -269,17 +280,17 @@ pub fn Machine.reserve(edit self, id: OrderId, amount: Amount, expires_at: Momen
 
 // Returns the order if it was reserved. Nothing moves, so the machine needn't be running.
 pub fn Machine.cancel(edit self, id: OrderId) -> Order? {
-  release(edit @reservations, id).map(held => held.as_order(id, :canceled))
+  release(edit @reservations, id).map(reservation => reservation.as_order(id, :canceled))
 }
 
 pub fn Machine.has_lapsed_holds(self, now: Moment) -> Bool {
-  @reservations.any((_, held) => held.has_lapsed(now))
+  @reservations.any((_, reservation) => reservation.has_lapsed(now))
 }
 
 // Removes and returns the reservations whose lifetimes have ended.
 pub fn Machine.expire(edit self, now: Moment) -> Reservations {
-  expired = @reservations.filter((_, held) => held.has_lapsed(now))
-  @reservations.retain((_, held) => not held.has_lapsed(now))
+  expired = @reservations.filter((_, reservation) => reservation.has_lapsed(now))
+  @reservations.retain((_, reservation) => not reservation.has_lapsed(now))
   expired
 }
 

@@ -266,11 +266,11 @@ pub spec fn spares_scarce_notes(before: State, after: State) -> Bool {
 // A reservation is only broken if no permitted mix of the notes that are left free makes it.
 pub spec fn breaks_only_the_unpayable(before: State, after: State) -> Bool {
   every id: OrderId {
-    if before.machine.reservations.get(id) is some(held)
+    if before.machine.reservations.get(id) is some(reservation)
         and after.recorded(id)?.fate is some(:broken) {
       not is_payable(
         free_for(id, after.machine.cassettes, after.machine.reservations),
-        held.amount,
+        reservation.amount,
         50,
       )
     }

@@ -214,8 +214,8 @@ fn State.retire_reservations(edit self, ended: Reservations, fate: Fate) {
   claim identical(@past_orders, old @past_orders)
   claim every id: OrderId {
     @retired_order(id)
-      == if ended.get(id) is some(held) {
-        some(held.as_order(id, fate))
+      == if ended.get(id) is some(reservation) {
+        some(reservation.as_order(id, fate))
       } else {
         (old self).retired_order(id)
       }
@@ -241,7 +241,10 @@ pub fn State.order(self, id: OrderId) -> Order? {
   claim result == @recorded(id)
 
   if @is_latest(id) { return @machine.latest }
-  if @machine.reservations.get(id) is some(held) { return held.as_order(id, :reserved) }
+  if @machine.reservations.get(id) is some(reservation) {
+    return reservation.as_order(id, :reserved)
+  }
+
   @unfiled_orders.get(id) else @past_orders.get(id)
 }
 
@@ -282,13 +285,13 @@ pub spec fn State.has_nothing_due(self, now: Moment) -> Bool {
 // What `order` returns, for claims.
 pub spec fn State.recorded(self, id: OrderId) -> Order? {
   if @machine.latest is some(latest) and latest.id == id { return latest }
-  if @machine.reservations.get(id) is some(held) {
+  if @machine.reservations.get(id) is some(reservation) {
     return Order {
       id,
-      amount: held.amount,
+      amount: reservation.amount,
       fate: :reserved,
-      cycle: held.cycle,
-      bundle: held.bundle,
+      cycle: reservation.cycle,
+      bundle: reservation.bundle,
     }
   }
 

@@ -84,9 +84,11 @@ test "those runs often give a reservation a new mix or end it, in each way that 
       before = copy pair.state.machine.reservations
       pair.take_step(step)
       cause = if step is :load(_) { " by a load" } else { "" }
-      for id, held in before {
+      for id, reservation in before {
         order = pair.state.order(id) else panic("an order was forgotten")
-        if order != held.as_order(id, :reserved) { seen.increment("{order.fate.name}{cause}") }
+        if order != reservation.as_order(id, :reserved) {
+          seen.increment("{order.fate.name}{cause}")
+        }
       }
     }
   }
@@ -130,10 +132,10 @@ test "a fault that's armed but doesn't strike costs a reserved order nothing" (s
     _ = state.run(:inject(far_off), Moment.epoch())
     before = copy state.machine.reservations
     _ = state.run(command, Moment.epoch()) catch _ { continue }
-    for id, held in before {
+    for id, reservation in before {
       if command is :load(_) or command == :retract(id) { continue }
-      fate: Fate = if command == :count(id, held.amount) { :stacked } else { :reserved }
-      expect state.order(id) == held.as_order(id, fate)
+      fate: Fate = if command == :count(id, reservation.amount) { :stacked } else { :reserved }
+      expect state.order(id) == reservation.as_order(id, fate)
     }
   }
 }
