@@ -5,13 +5,15 @@ import ./mix { BundleSize, Mix, is_best, is_payable, is_permitted, max_bundle_si
 import ./money { Amount, Notes, NotesBySlot, by_slot, slot_count }
 import ./order { Fate, OrderId }
 import ./reservations {
-  Held, Reservations, are_backed, cannot_be_paid, free_notes, held_by, is_in_just_one, makes,
-  settle,
+  Held, Outcome, Reservations, Settlement, are_backed, cannot_be_paid, free_notes, have_same_terms,
+  held_by, is_in_just_one, keep_their_terms, makes,
 }
 
+// The order's fate, and the reservations that its count broke.
+pub data Counted { fate: Fate, broken: Reservations = Map() }
+
 // Stacks an order's notes, and then settles the other orders' reservations. If it ran out, and
-// they've given up notes that make the amount, it starts again. Returns the order's fate, and the
-// reservations that are broken.
+// they've given up notes that make the amount, it starts again.
 pub fn count_out(
   edit cassettes: Cassettes,
   edit faults: Faults,
@@ -19,30 +21,35 @@ pub fn count_out(
   cycle: u32,
   amount: Amount,
   first_plan: Mix,
-) -> (Fate, Reservations) {
+) -> Counted {
   proved require is_clear(cassettes, :stacker) and are_backed(reservations, cassettes, cycle)
   proved require completes(first_plan, cassettes, amount, held_by(reservations))
   claim never panics
   claim terminates
-  claim result.0 is :stacked | :ran_out | :jammed | :power_lost
+  claim result.fate is :stacked | :ran_out | :jammed | :power_lost
   claim keeps_notes_inside(old cassettes, cassettes)
   claim only_move_onward(old cassettes, cassettes)
   claim stacks_only_picked_notes(old cassettes, cassettes)
-  claim if result.0 is :stacked {
+  claim if result.fate is :stacked {
     value_in(cassettes, :stacker) == amount and stacked_count(cassettes) <= max_bundle_size
   }
 
   // **Failed orders.** The notes that are left free can pay none of them.
-  claim cannot_be_paid(result.1, free_notes(cassettes, held_by(reservations)))
-  claim if result.0 is :ran_out {
+  claim cannot_be_paid(result.broken, free_notes(cassettes, held_by(reservations)))
+  claim if result.fate is :ran_out {
     not can_pay_from_free(cassettes, amount, held_by(reservations))
       and is_clear(cassettes, :stacker)
   }
 
   // **The reservations.** Each still has its notes, or else is broken.
   claim are_backed(reservations, cassettes, cycle) and reservations.size <= (old reservations).size
-  claim every id: OrderId { is_in_just_one(id, old reservations, reservations, result.1) }
-  claim every _, each in result.1 { each.cycle == cycle and makes(each.bundle, each.amount) }
+  claim every id: OrderId {
+    is_in_just_one(id, old reservations, reservations, result.broken)
+  }
+
+  claim keep_their_terms(old reservations, reservations)
+    and keep_their_terms(old reservations, result.broken)
+  claim every _, each in result.broken { each.cycle == cycle and makes(each.bundle, each.amount) }
   claim prefers_free_notes(
     old cassettes,
     cassettes,
@@ -51,46 +58,59 @@ pub fn count_out(
   )
 
   claim if (old faults).armed.is_empty() {
-    result.0 is :stacked
+    result.fate is :stacked
       and is_picking(first_plan, [0, 0, 0, 0], old cassettes, cassettes)
       and identical(reservations, old reservations)
   }
 
-  by_age = copy reservations
-  var plan = first_plan, mixless = Reservations()
+  var settlement = Settlement(replace(edit reservations, Map()))
+  var plan = first_plan, fate: Fate = :ran_out
   loop {
     decreases cassettes.sum(each => each.count_in(:cassette))
-    invariant is_clear(cassettes, :stacker) and are_backed(reservations, cassettes, cycle)
-    invariant completes(plan, cassettes, amount, held_by(reservations))
+    invariant is_clear(cassettes, :stacker) and settlement.is_backed(cassettes, cycle)
+    invariant completes(plan, cassettes, amount, settlement.held())
     invariant keeps_notes_inside(old cassettes, cassettes)
     invariant only_move_onward(old cassettes, cassettes)
-    invariant reservations.size <= by_age.size
-    invariant every id: OrderId { is_in_just_one(id, by_age, reservations, mixless) }
-    invariant every _, each in mixless { each.cycle == cycle and makes(each.bundle, each.amount) }
+    invariant have_same_terms(old reservations, settlement.reservations)
+    invariant every _, each in settlement.mixless {
+      each.cycle == cycle and makes(each.bundle, each.amount)
+    }
+
     invariant if cassettes == old cassettes {
       plan == first_plan
         and faults == old faults
-        and identical(reservations, by_age)
-        and mixless.is_empty()
+        and identical(settlement.reservations, old reservations)
+        and settlement.mixless.is_empty()
     } else {
       not (old faults).armed.is_empty()
-        and not can_pay_from_free(cassettes, amount, held_by(by_age))
+        and not can_pay_from_free(cassettes, amount, held_by(old reservations))
     }
 
     // The notes that were free at the start only dwindle, so once they can't pay, they never can.
-    spec unheld = free_notes(cassettes, held_by(by_age))
-    fate = stack(edit cassettes, edit faults, amount, plan, held_by(reservations))
-    spec left = unwasted(old cassettes, cassettes, free_notes(old cassettes, held_by(by_age)))
+    spec unheld = free_notes(cassettes, held_by(old reservations))
+    fate = stack(edit cassettes, edit faults, amount, plan, settlement.held())
+    spec left =
+      unwasted(old cassettes, cassettes, free_notes(old cassettes, held_by(old reservations)))
     prove every slot in 0..slot_count {
       left[slot].denomination == unheld[slot].denomination
         and left[slot].count <= unheld[slot].count
     }
 
     prove if is_payable(left, amount, 50) { is_payable(unheld, amount, 50) }
-    settle(edit reservations, edit mixless, by_age, cassettes, cycle)
-    if fate is not :ran_out { return (fate, mixless) }
-    plan = plan_rest(cassettes, amount, held_by(reservations)) else return (fate, mixless)
+    settlement.settle(cassettes, cycle)
+    if fate is not :ran_out { break }
+    plan = plan_rest(cassettes, amount, settlement.held()) else break
   }
+
+  prove settlement.is_backed(cassettes, cycle)
+  prove have_same_terms(old reservations, settlement.reservations)
+  prove every _, each in settlement.mixless {
+    each.cycle == cycle and makes(each.bundle, each.amount)
+  }
+
+  Outcome { standing, broken } = settlement.finish()
+  reservations = standing
+  Counted { fate, broken }
 }
 
 // Begins with `first_plan`, and never plans on a note that's held.

@@ -1,7 +1,7 @@
 // The mechanism. Nothing here waits or uses a port, so each motion happens in one step.
 import server/store
 import ./cassette { Cassette, Cassettes, is_clear, move_all, notes_in, only_move_onward, value_in }
-import ./counting { can_pay, count_out, keeps_notes_inside, picked_best_mix }
+import ./counting { Counted, can_pay, count_out, keeps_notes_inside, picked_best_mix }
 import ./duties
 import ./faults { Faults, Injection, Motion }
 import ./mix { Mix, is_best, is_payable, is_permitted, max_bundle_size }
@@ -10,8 +10,8 @@ import ./order { Fate, Order, OrderId }
 import ./promises
 import ./refusal { Refusal }
 import ./reservations {
-  Reservation, Reservations, are_backed, bundle_of, cannot_be_paid, free_for, free_notes, held_by,
-  is_in_just_one, makes, max_reservations, release, settle,
+  Outcome, Reservation, Reservations, are_backed, bundle_of, cannot_be_paid, free_for, free_notes,
+  held_by, is_in_just_one, keep_their_terms, makes, max_reservations, release, settle_after_load,
 }
 
 pub type Machine {
@@ -102,13 +102,20 @@ fn Machine.check_idle(self) {
 // reservations that it broke.
 pub fn Machine.load(edit self, notes: NotesBySlot) -> Reservations {
   claim if succeeds { cannot_be_paid(result, @free_notes()) }
+  claim if succeeds {
+    every id: OrderId { is_in_just_one(id, old @reservations, @reservations, result) }
+  }
+
+  claim if succeeds { keep_their_terms(old @reservations, @reservations) }
+  claim if succeeds {
+    every id, each in result { (old @reservations).get(id) == each }
+  }
 
   @check_idle()
   @cycle += 1
   @cassettes = by_slot(slot => Cassette(notes[slot]))
-  by_age = copy @reservations
-  var broken = Reservations()
-  settle(edit @reservations, edit broken, by_age, @cassettes, @cycle)
+  Outcome { standing, broken } = settle_after_load(@reservations, @cassettes, @cycle)
+  @reservations = standing
   broken
 }
 
@@ -201,6 +208,11 @@ pub fn Machine.count(edit self, id: OrderId, amount: Amount) -> Reservations {
     }
   }
 
+  claim if succeeds {
+    keep_their_terms(old @reservations, @reservations)
+      and keep_their_terms(old @reservations, result)
+  }
+
   // A broken one can't be paid from the free notes, and still shows a mix for its amount.
   claim if succeeds { cannot_be_paid(result, @free_notes()) }
   claim if succeeds {
@@ -244,9 +256,9 @@ pub fn Machine.count(edit self, id: OrderId, amount: Amount) -> Reservations {
   @check_idle()
   first_plan = @first_plan(id, amount)
   _ = release(edit @reservations, id)
-  (fate, broken) = match first_plan {
+  Counted { fate, broken } = match first_plan {
     some(plan) => count_out(edit @cassettes, edit @faults, edit @reservations, @cycle, amount, plan)
-    none => (Fate.unpayable, Reservations())
+    none => Counted { fate: :unpayable }
   }
 
   @is_jammed = fate is :jammed
