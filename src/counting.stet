@@ -5,8 +5,8 @@ import ./mix { BundleSize, Mix, is_best, is_payable, is_permitted, max_bundle_si
 import ./money { Amount, Notes, NotesBySlot, by_slot, slot_count }
 import ./order { Fate, OrderId }
 import ./reservations {
-  Held, Outcome, Reservations, Settlement, are_backed, cannot_be_paid, free_notes, have_same_terms,
-  held_by, is_in_just_one, keep_their_terms, makes,
+  Held, Outcome, Reservations, Settlement, are_backed, cannot_be_paid, free_notes,
+  differ_only_in_mixes, held_by, is_in_just_one, keep_their_terms, makes,
 }
 
 // The order's fate, and the reservations that its count broke.
@@ -71,7 +71,7 @@ pub fn count_out(
     invariant completes(plan, cassettes, amount, settlement.held())
     invariant keeps_notes_inside(old cassettes, cassettes)
     invariant only_move_onward(old cassettes, cassettes)
-    invariant have_same_terms(old reservations, settlement.reservations)
+    invariant differ_only_in_mixes(old reservations, settlement.reservations)
     invariant every _, each in settlement.mixless {
       each.cycle == cycle and makes(each.bundle, each.amount)
     }
@@ -103,7 +103,7 @@ pub fn count_out(
   }
 
   prove settlement.is_backed(cassettes, cycle)
-  prove have_same_terms(old reservations, settlement.reservations)
+  prove differ_only_in_mixes(old reservations, settlement.reservations)
   prove every _, each in settlement.mixless {
     each.cycle == cycle and makes(each.bundle, each.amount)
   }

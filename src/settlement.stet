@@ -24,7 +24,7 @@ pub fn Settlement.settle(edit self, cassettes: Cassettes, cycle: u32) {
   proved require @has_whole_mixes(cassettes, cycle)
   claim never panics
   claim @is_backed(cassettes, cycle)
-  claim have_same_terms(old @reservations, @reservations)
+  claim differ_only_in_mixes(old @reservations, @reservations)
   claim every id, each in @mixless { (old self).last_mix(id) == each }
   claim cannot_be_paid(@mixless, free_notes(cassettes, @held()))
   claim if are_backed(old @reservations, cassettes, cycle) and (old @mixless).is_empty() {
@@ -40,7 +40,7 @@ fn Settlement.give_up_missing_mixes(edit self, cassettes: Cassettes, cycle: u32)
   proved require @has_whole_mixes(cassettes, cycle)
   claim never panics
   claim @is_backed(cassettes, cycle)
-  claim have_same_terms(old @reservations, @reservations)
+  claim differ_only_in_mixes(old @reservations, @reservations)
   claim every id, each in @mixless { (old self).last_mix(id) == each }
   claim if are_backed(old @reservations, cassettes, cycle) { identical(self, old self) }
 
@@ -61,7 +61,7 @@ fn Settlement.give_up_missing_mixes(edit self, cassettes: Cassettes, cycle: u32)
       _rest.has(key) or @mixless.has(key) or (kept.cycle == cycle and is_whole(kept, cassettes))
     }
 
-    invariant have_same_terms(old @reservations, @reservations)
+    invariant differ_only_in_mixes(old @reservations, @reservations)
     invariant every key, last in @mixless {
       (old self).last_mix(key) == last
         and @reservations.get(key) == Reservation { ..last, bundle: no_notes }
@@ -71,6 +71,15 @@ fn Settlement.give_up_missing_mixes(edit self, cassettes: Cassettes, cycle: u32)
     invariant if are_backed(old @reservations, cassettes, cycle) { identical(self, old self) }
 
     if @mixless.has(id) { continue }
+
+    // If the cassettes have all the held notes, they have this mix, so nothing changes.
+    prove every slot in 0..slot_count {
+      if held_in(@reservations, slot) <= cassettes[slot].count_in(:cassette) {
+        each.bundle[slot].count <= free[slot].count
+      }
+    }
+
+    prove if are_backed(old @reservations, cassettes, cycle) { has_all(free, each.bundle) }
     if has_all(free, each.bundle) {
       free = without(free, each.bundle)
     } else {
@@ -85,7 +94,7 @@ fn Settlement.find_new_mixes(edit self, cassettes: Cassettes, cycle: u32) {
   proved require @is_backed(cassettes, cycle)
   claim never panics
   claim @is_backed(cassettes, cycle)
-  claim have_same_terms(old @reservations, @reservations)
+  claim differ_only_in_mixes(old @reservations, @reservations)
   claim every id, each in @mixless { (old @mixless).get(id) == each }
   claim cannot_be_paid(@mixless, free_notes(cassettes, @held()))
 
@@ -101,7 +110,7 @@ fn Settlement.find_new_mixes(edit self, cassettes: Cassettes, cycle: u32) {
       @mixless.has(key) or (kept.cycle == cycle and is_whole(kept, cassettes))
     }
 
-    invariant have_same_terms(old @reservations, @reservations)
+    invariant differ_only_in_mixes(old @reservations, @reservations)
     invariant every key, last in @mixless {
       (old @mixless).get(key) == last
         and @reservations.get(key) == Reservation { ..last, bundle: no_notes }
@@ -135,6 +144,9 @@ pub fn Settlement.finish(take self) -> Outcome {
     held_in(result.standing, slot) == held_in(old @reservations, slot)
   }
 
+  claim if result.broken.is_empty() { identical(result.standing, old @reservations) }
+
+  // These two follow from the above, but they shorten the callers' proofs.
   claim every id, each in result.standing {
     not result.broken.has(id) and (old @reservations).get(id) == each
   }
@@ -142,8 +154,6 @@ pub fn Settlement.finish(take self) -> Outcome {
   claim every id: OrderId {
     is_in_just_one(id, old @reservations, result.standing, result.broken)
   }
-
-  claim if result.broken.is_empty() { identical(result.standing, old @reservations) }
 
   Settlement { reservations, mixless } = take self
   var standing = reservations
@@ -214,7 +224,7 @@ pub spec fn cannot_be_paid(reservations: Reservations, free: NotesBySlot) -> Boo
 }
 
 // They're the same orders, with the same amounts and deadlines.
-pub spec fn have_same_terms(before: Reservations, after: Reservations) -> Bool {
+pub spec fn differ_only_in_mixes(before: Reservations, after: Reservations) -> Bool {
   after.size == before.size
     and (every id: OrderId { after.has(id) == before.has(id) })
     and keep_their_terms(before, after)
