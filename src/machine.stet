@@ -189,8 +189,7 @@ pub fn Machine.count(edit self, id: OrderId, amount: Amount) -> Reservations {
       and order.fate is :stacked | :unpayable | :ran_out | :jammed | :power_lost
   }
 
-  // It's unpayable just if the cassettes can't make it, and it takes a fault to fail in another
-  // way.
+  // It's unpayable just if the cassettes can't make it, and any other failure takes a fault.
   claim if succeeds and @latest is some(order) {
     if (old @reservations).has(id) or can_pay(old @cassettes, amount) {
       order.fate is not :unpayable

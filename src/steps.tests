@@ -117,8 +117,7 @@ pub fn purged_phone_orders(seed: u64) -> List<Step> {
 }
 
 // The runs of `phone_orders` seldom make a count run out more than once. This reserves most of a
-// small load, and then counts a small order through a run of doubles, with another fault now and
-// then.
+// small load, and then counts a small order through a run of doubles, with a few other faults.
 pub fn crowded_count(seed: u64) -> List<Step> {
   var rng = random.new(seed)
   cassettes = random_cassettes(edit rng)

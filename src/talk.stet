@@ -88,7 +88,7 @@ fn take_turn(edit state: State, edit tx: saved_state.Tx, command: Command, has_r
   }
 
   // The store keeps a little of the disk for changes like these.
-  if ends_a_hold(state, command, now) { tx.allow_when_full() }
+  if may_end_a_hold(state, command, now) { tx.allow_when_full() }
 
   // Reservations expire in the command's own change. More of them can fall due during each wait for
   // the disk, so a command that waited for them might never run.
@@ -102,7 +102,7 @@ fn take_turn(edit state: State, edit tx: saved_state.Tx, command: Command, has_r
   )
 }
 
-fn ends_a_hold(state: State, command: Command, now: Moment) -> Bool {
+fn may_end_a_hold(state: State, command: Command, now: Moment) -> Bool {
   state.machine.has_lapsed_holds(now)
     or (command is :count(id, _) | :retract(id) and state.machine.reservations.has(id))
 }

@@ -1,6 +1,5 @@
 // What still works once the memory is full. A simulated shortage is 79% of the limit, which is past
-// both the history's share and the store's (see memory.stet). slow/full_memory.stet fills a real
-// one.
+// the first two steps in memory.stet. slow/full_memory.stet fills a real memory.
 import runtime
 import server/scenarios { move_clock, power_loss, start, wait }
 import /test/wire {
